@@ -1,0 +1,19 @@
+# Notes
+
+## Open questions about the spec
+- **Which marks are valid?** Diving uses 0 to 10 in half points, but the spec gives no scale. So any
+  number from 0 up with at most two decimal places is accepted, and a slip such as 75 for 7.5 has to
+  be corrected by the scorekeeper.
+- **Is "how many go from each end" one number or two?** It's taken as two, which may be equal. They
+  are chosen for each event, and can be changed after marks have been entered.
+- **Does a competitor have several dives in an event?** The spec speaks of one mark from each judge,
+  so no. A meet with rounds can make each round an event.
+
+## Rules that must always hold
+1. Once I've been told that a change is saved, it's there after any crash, even one during recovery.
+2. A mark and its effect on the average are saved together or not at all.
+3. Every average is the mean of the marks that count now, and there's none while too few are in.
+4. Just as many marks as I chose are dropped from each end, and they're the lowest and the highest.
+5. A judge has one mark for a competitor in an event, and only a correction changes it.
+6. A change touches no mark but the one that I named, and a refused change touches nothing.
+7. If the files are damaged I'm told so. I'm never shown wrong or missing marks as if all were well.
