@@ -1,0 +1,122 @@
+// One competitor's marks in one event, and their trimmed average.
+
+pub type Score = Decimal(2) where it >= 0
+pub data Mark { judge: Text, score: Score }
+
+// How many marks are dropped from each end.
+pub data Trim { lowest: Count, highest: Count }
+pub type Count = Int where it >= 0, "can't be negative"
+
+// The marks are kept in rising order, so the dropped ones are at the two ends of the list.
+pub type Sheet {
+  pub readonly trim: Trim,
+  pub readonly marks: List<Mark>,
+  pub readonly average: Score?,
+}
+  claim @marks.all_distinct(mark => mark.judge)
+  claim is_rising(@marks)
+  claim is_trimmed_average(@average, @marks, @trim)
+
+spec fn is_rising(marks: [Mark]) -> Bool {
+  every later in 0..marks.size {
+    every earlier in 0..later { marks[earlier].score <= marks[later].score }
+  }
+}
+
+spec fn is_trimmed_average(average: Score?, marks: [Mark], trim: Trim) -> Bool {
+  if marks.size <= trim.lowest + trim.highest { return average is none }
+  average is some(mean) and is_mean(mean, marks[trim.lowest..marks.size - trim.highest])
+}
+
+// `mean` is within half a hundredth of the exact mean, and is the higher one if two are.
+spec fn is_mean(mean: Score, marks: [Mark]) -> Bool {
+  excess = mean.units * marks.size - marks.sum(mark => mark.score.units)
+  -marks.size < 2 * excess <= marks.size
+}
+
+pub fn Sheet.new(trim: Trim) -> Sheet {
+  claim result.trim == trim and result.marks.is_empty()
+
+  ranked(trim, [])
+}
+
+pub fn Sheet.score_from(self, judge: Str) -> Score? {
+  claim (result is none) == @marks.all(mark => mark.judge != judge)
+  claim every mark in @marks {
+    if mark.judge == judge { result == mark.score }
+  }
+
+  @marks.first_where(mark => mark.judge == judge)?.score
+}
+
+// Returns the sheet with this judge's mark entered or replaced, or removed if `score` is none.
+pub fn Sheet.with_score(self, judge: Str, score: Score?) -> Sheet {
+  claim result.trim == @trim and result.score_from(judge) == score
+  claim every other: Text {
+    other == judge or result.score_from(other) == @score_from(other)
+  }
+
+  var marks = @marks.filter(mark => mark.judge != judge)
+  if score is some(given) { marks.push(Mark { judge, score: given }) }
+  ranked(@trim, marks)
+}
+
+pub fn Sheet.with_trim(self, trim: Trim) -> Sheet {
+  claim result.trim == trim
+  claim every judge: Text { result.score_from(judge) == @score_from(judge) }
+
+  ranked(trim, @marks)
+}
+
+// Every sheet is made here, from all of its marks, so one that was dropped before may count again.
+// Ties are ranked by the judge's name, so the order of entry never decides which mark is dropped.
+fn ranked(trim: Trim, take marks: List<Mark>) -> Sheet {
+  proved require marks.all_distinct(mark => mark.judge)
+  claim result.trim == trim and is_permutation(result.marks, old marks)
+
+  marks.sort_by(mark => (mark.score, mark.judge[..]))
+  average = if leaves_any(trim, marks.size) {
+    some(mean_of(marks[trim.lowest..marks.size - trim.highest]))
+  } else {
+    none
+  }
+
+  Sheet { trim, marks, average }
+}
+
+fn leaves_any(trim: Trim, mark_count: Size) -> Bool { mark_count - trim.lowest > trim.highest }
+
+// Rounds to the nearest hundredth, and halves up. The total is wide enough for any marks.
+fn mean_of(marks: [Mark]) -> Score {
+  require not marks.is_empty()
+  claim is_mean(result, marks)
+
+  var total: i128 = 0
+  for at, mark in marks {
+    invariant total == marks[..at].sum(each => each.score.units)
+
+    total += mark.score.units
+  }
+
+  count = i128(marks.size)
+  Score.units(Int((2 * total + count) / (2 * count)))
+}
+
+// Nothing is dropped until there are enough marks for an average.
+pub fn Sheet.is_dropped(self, position: Size) -> Bool {
+  require position < @marks.size
+  claim result
+    == (@marks.size > @trim.lowest + @trim.highest
+      and not (@trim.lowest <= position < @marks.size - @trim.highest))
+
+  @average is not none and (position < @trim.lowest or position >= @marks.size - @trim.highest)
+}
+
+// No judge can move the average by an extreme mark: it stays among the marks that count.
+pub proof fn average_is_among_counted_marks(sheet: Sheet) {
+  claim if sheet.average is some(average) {
+    sheet.marks[sheet.trim.lowest].score
+      <= average
+      <= sheet.marks[sheet.marks.size - sheet.trim.highest - 1].score
+  }
+}
