@@ -61,9 +61,9 @@ pub fn Sheet.with_score(self, judge: Str, score: Score?) -> Sheet {
   ranked(@trim, marks)
 }
 
-pub fn Sheet.with_trim(self, trim: Trim) -> Sheet {
+pub fn Sheet.with_trim(take self, trim: Trim) -> Sheet {
   claim result.trim == trim
-  claim every judge: Text { result.score_from(judge) == @score_from(judge) }
+  claim every judge: Text { result.score_from(judge) == (old self).score_from(judge) }
 
   ranked(trim, @marks)
 }

@@ -1,0 +1,101 @@
+// A meet's events and marks in memory, and the changes that the scorekeeper can make to them.
+import ./sheets { Score, Sheet, Trim }
+
+pub type Meet { pub readonly events: Map<Text, Event> = Map() }
+
+// A competitor has a sheet in `sheets` from their first mark on.
+pub type Event { pub readonly trim: Trim, pub readonly sheets: Map<Text, Sheet> }
+  claim every _, sheet in @sheets { sheet.trim == @trim }
+
+// The place for one judge's mark for one competitor in one event.
+pub data Slot { event: Text, competitor: Text, judge: Text }
+
+pub type Change =
+  | trim(event: Text, trim: Trim)  // This also opens the event, if it's new.
+  | record(slot: Slot, score: Score)
+  | correct(slot: Slot, score: Score)
+
+pub type Refusal = no_event(Text) | no_mark(Slot) | already_marked(slot: Slot, score: Score)
+
+pub fn Meet.new() -> Meet {
+  claim result.events.is_empty()
+
+  Meet {}
+}
+
+pub fn Meet.score_at(self, slot: Slot) -> Score? {
+  (try @events.get(slot.event)).score_for(slot.competitor, slot.judge)
+}
+
+fn Event.score_for(self, competitor: Str, judge: Str) -> Score? {
+  (try @sheets.get(competitor)).score_from(judge)
+}
+
+// Making a change twice has the same effect as making it once, so it can be retried after a crash.
+pub fn Meet.apply(edit self, change: Change) {
+  claim succeeds == is_allowed(old self, change)
+  claim if fails { identical(self, old self) }
+  claim if succeeds {
+    every slot: Slot {
+      @score_at(slot) == score_after(change, slot, (old self).score_at(slot))
+    }
+  }
+
+  claim if succeeds {
+    every name: Text {
+      @events.get(name)?.trim == trim_after(change, name, (old @events).get(name)?.trim)
+    }
+  }
+
+  match change {
+    :trim(name, trim) => @events.get_or_insert(name, Event { trim, sheets: Map() }).set_trim(trim)
+    :record(slot, score) => {
+      edit event = @events.get(slot.event) else fail Refusal.no_event(slot.event)
+      if event.score_for(slot.competitor, slot.judge) is some(earlier) and earlier != score {
+        fail Refusal.already_marked(slot, earlier)
+      }
+
+      event.set_score(slot.competitor, slot.judge, score)
+    }
+    :correct(slot, score) => {
+      edit event = @events.get(slot.event) else fail Refusal.no_event(slot.event)
+      if event.score_for(slot.competitor, slot.judge) is none { fail Refusal.no_mark(slot) }
+      event.set_score(slot.competitor, slot.judge, score)
+    }
+  }
+}
+
+fn Event.set_trim(edit self, trim: Trim) {
+  claim @trim == trim
+  claim every competitor: Text, judge: Text {
+    @score_for(competitor, judge) == (old self).score_for(competitor, judge)
+  }
+
+  @trim = trim
+  for _, edit sheet in @sheets { sheet = sheet.with_trim(trim) }
+}
+
+fn Event.set_score(edit self, competitor: Str, judge: Str, score: Score) {
+  edit sheet = @sheets.get_or_insert(competitor, Sheet(@trim))
+  sheet = sheet.with_score(judge, score)
+}
+
+spec fn is_allowed(meet: Meet, change: Change) -> Bool {
+  match change {
+    :trim(_, _) => true
+    :record(slot, score) =>
+      meet.events.has(slot.event) and (meet.score_at(slot) is none or meet.score_at(slot) == score)
+    :correct(slot, _) => meet.score_at(slot) is not none
+  }
+}
+
+spec fn score_after(change: Change, slot: Slot, before: Score?) -> Score? {
+  match change {
+    :record(named, score) | :correct(named, score) if named == slot => score
+    else => before
+  }
+}
+
+spec fn trim_after(change: Change, event: Text, before: Trim?) -> Trim? {
+  if change is :trim(named, trim) and named == event { trim } else { before }
+}

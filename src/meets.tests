@@ -1,0 +1,43 @@
+const one_each = Trim { lowest: 1, highest: 1 }
+
+fn ann(judge: Str) -> Slot { Slot { event: "3m", competitor: "Ann", judge } }
+
+fn meet_with_marks() -> Meet {
+  var meet = Meet()
+  meet.apply(:trim("3m", one_each))
+  meet.apply(:record(ann("a"), 6))
+  meet.apply(:record(ann("b"), 7))
+  meet.apply(:record(ann("c"), 9.5))
+  meet
+}
+
+fn Meet.anns_average(self) -> Score? { @events["3m"].sheets["Ann"].average }
+
+test "a correction changes the average" {
+  var meet = meet_with_marks()
+  expect meet.anns_average() == 7
+  meet.apply(:correct(ann("b"), 5))
+  expect meet.anns_average() == 6
+}
+
+test "a new trim applies to the marks that are already in" {
+  var meet = meet_with_marks()
+  meet.apply(:trim("3m", Trim { lowest: 0, highest: 0 }))
+  expect meet.anns_average() == 7.5
+  meet.apply(:trim("3m", Trim { lowest: 2, highest: 1 }))
+  expect meet.anns_average() is none
+}
+
+test "a mark can be recorded again, but not with another score" {
+  var meet = meet_with_marks()
+  meet.apply(:record(ann("b"), 7))
+  expect meet.apply(:record(ann("b"), 8)) fails Refusal.already_marked(ann("b"), 7)
+  expect meet == meet_with_marks()
+}
+
+test "a mark needs an event, and a correction needs a mark" {
+  var meet = meet_with_marks()
+  expect meet.apply(:record(Slot { ..ann("a"), event: "1m" }, 7)) fails Refusal.no_event("1m")
+  expect meet.apply(:correct(ann("d"), 7)) fails Refusal.no_mark(ann("d"))
+  expect meet == meet_with_marks()
+}
