@@ -1,0 +1,91 @@
+// The storage engine: a meet that's kept in a journal.
+//
+// Each line of the journal holds one change together with the averages that it led to, so the two
+// are saved together or not at all.
+import json { Json }
+import ./journal
+import ./meets { Change, Meet }
+import ./sheets { Score }
+
+data Entry { change: Change, averages: List<Average> }
+Entry is Json { is_saved = true }
+
+// A competitor's average in the event that was changed. It's none if they have too few marks.
+data Average { competitor: Text, average: Score? }
+Average is Json { writes_null = true }
+
+// A committed line that this program wouldn't have written.
+pub data InvalidEntry { line_number: Int, reason: InvalidReason }
+
+pub table InvalidReason | message: Str {
+  unreadable            | "it can't be understood"
+  refused               | "its change doesn't fit the ones before it"
+  wrong_averages        | "its averages don't match the marks"
+}
+
+pub fn load(folder: Path) -> Meet {
+  claim never uses files except [files.read]
+
+  replay(journal.read(folder))
+}
+
+// Saves the change and returns the meet with it made. The change is durable when this returns.
+pub fn commit(folder: Path, change: Change) -> Meet {
+  claim if succeeds { journal.Writer.append returned _ }
+  claim journal.Writer.append.calls.size <= 1
+  claim before journal.Writer.append(_, line) {
+    last apply_and_encode(change: applied) returned encoded
+      and applied == change
+      and line == encoded
+  }
+
+  if change is :trim(_, _) { journal.create(folder) }  // No other change can be a meet's first.
+  (writer, lines) = journal.open(folder)
+  var meet = replay(lines)
+  writer.append(apply_and_encode(edit meet, change))
+  meet
+}
+
+// Makes the change in memory, and returns the line that saves it.
+fn apply_and_encode(edit meet: Meet, change: Change) -> Text {
+  claim if succeeds {
+    json.try_decode<Entry>(result) == Entry { change, averages: averages_after(meet, change) }
+  }
+
+  meet.apply(change)
+  json.encode(Entry { change, averages: averages_after(meet, change) })
+}
+
+// Rebuilds the meet, and checks every stored average against the marks that it was stored with.
+fn replay(lines: [u8]) -> Meet {
+  var meet = Meet(), line_number = 0
+  if lines.is_empty() { return meet }
+
+  for line in (lines.strip_suffix("\n") else lines).split('\n') {
+    line_number += 1
+    entry = json.decode_saved<Entry>(line) catch _ {
+      fail InvalidEntry { line_number, reason: :unreadable }
+    }
+
+    meet.apply(entry.change) catch _ { fail InvalidEntry { line_number, reason: :refused } }
+    if entry.averages != averages_after(meet, entry.change) {
+      fail InvalidEntry { line_number, reason: :wrong_averages }
+    }
+  }
+
+  meet
+}
+
+// Returns each average that the change may have moved, from a meet in which it has been made.
+fn averages_after(meet: Meet, change: Change) -> List<Average> {
+  match change {
+    :trim(event, _) => meet.events[event].sheets.map((competitor, sheet) => Average {
+      competitor,
+      average: sheet.average,
+    })
+    :record(slot, _) | :correct(slot, _) => {
+      sheet = meet.events[slot.event].sheets.get(slot.competitor)
+      [Average { competitor: slot.competitor, average: sheet?.average }]
+    }
+  }
+}

@@ -1,0 +1,67 @@
+import io
+import system { FakeDisk }
+import ./meets { Slot }
+import ./sheets { Trim }
+
+with Fs, Disk, FileInfo, FileControl = FakeDisk.new()
+
+fn ann(judge: Str) -> Slot { Slot { event: "3m", competitor: "Ann", judge } }
+
+fn commit_two_marks() -> Meet {
+  _ = commit("meet", :trim("3m", Trim { lowest: 1, highest: 0 }))
+  _ = commit("meet", :record(ann("a"), 6))
+  commit("meet", :record(ann("b"), 7.5))
+}
+
+test "what was committed is what's loaded" {
+  committed = commit_two_marks()
+  expect load("meet") == committed and committed.events["3m"].sheets["Ann"].average == 7.5
+}
+
+test "each line holds a change and the averages that it led to" {
+  _ = commit_two_marks()
+  _ = commit("meet", :trim("3m", Trim { lowest: 0, highest: 0 }))
+  expect io.read_text("meet/changes.jsonl").lines() == [
+    `{"change":{"trim":["3m",{"lowest":1,"highest":0}]},"averages":[]}`,
+    `{"change":{"record":[{"event":"3m","competitor":"Ann","judge":"a"},6.00]},`
+      + `"averages":[{"competitor":"Ann","average":null}]}`,
+    `{"change":{"record":[{"event":"3m","competitor":"Ann","judge":"b"},7.50]},`
+      + `"averages":[{"competitor":"Ann","average":7.50}]}`,
+    `{"change":{"trim":["3m",{"lowest":0,"highest":0}]},`
+      + `"averages":[{"competitor":"Ann","average":6.75}]}`,
+  ]
+}
+
+test "a refused change writes nothing" {
+  _ = commit_two_marks()
+  before = copy Fs.files
+  expect commit("meet", :record(ann("b"), 8)) fails meets.Refusal(_)
+  expect Fs.files == before
+}
+
+test "any name survives being saved" (name: Text) {
+  _ = commit("meet", :trim(name, Trim { lowest: 0, highest: 0 }))
+  slot = Slot { event: name, competitor: "{name}\n", judge: name }
+  _ = commit("meet", :record(slot, 7))
+  expect load("meet").score_at(slot) == 7
+}
+
+test "a line with a good checksum is still checked against the marks" {
+  _ = commit_two_marks()
+  wrong_averages = [Average { competitor: "Ann", average: 7.5 }]
+  (line, reason) = each(
+    ("\{}", InvalidReason.unreadable),
+    (json.encode(Entry { change: :correct(ann("c"), 9), averages: [] }), InvalidReason.refused),
+    (
+      json.encode(Entry { change: :correct(ann("b"), 9), averages: [] }),
+      InvalidReason.wrong_averages,
+    ),
+    (
+      json.encode(Entry { change: :correct(ann("b"), 9), averages: wrong_averages }),
+      InvalidReason.wrong_averages,
+    ),
+  )
+  (writer, _) = journal.open("meet")
+  writer.append(line)
+  expect load("meet") fails InvalidEntry { line_number: 4, reason }
+}
