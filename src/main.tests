@@ -1,5 +1,9 @@
 // These tests run the real main on a simulated machine.
-import server/scenarios { CommandResult, read_file, run_command, start_command, write_file }
+import tasks
+import server/scenarios {
+  CommandResult, check_all_or_nothing, check_concurrent, power_loss, read_file, run_command,
+  start_command, write_file,
+}
 
 fn scores(arguments: Str) -> CommandResult { run_command("meet {arguments}") }
 
@@ -82,5 +86,72 @@ test "a change stays saved if nobody reads the answer" with scenarios {
     process.close_output()
     expect process.wait_for_exit(1m) == 4
     expect scores("show").stdout.contains("J1=8.00")
+  })
+}
+
+// Each kind of command, as it would be run in `with_meet`.
+table Sample | arguments: Str {
+  open_event | "meet trim 1m --lowest 0 --highest 0"
+  retrim     | "meet trim 3m --lowest 0 --highest 1"
+  record     | "meet record 3m Ann J4 8"
+  rival      | "meet record 3m Ann J4 3"
+  correct    | "meet correct 3m Ann J1 5"
+  show       | "meet show"
+}
+
+// A command that's run again after it was committed adds a second line, with no further effect.
+const history: List<Text> = ["meet/changes.jsonl", "meet/head.json"]
+
+// This tries a kill, a power cut and a failing disk at each file operation, and during recovery.
+fn check_survives_faults(arguments: Str) {
+  check_all_or_nothing(arguments, reads: ["meet show"], ignored_files: history)
+}
+
+test "whatever fails, a change and its averages are saved together or not at all" with scenarios {
+  sample = each(Sample.retrim, Sample.record, Sample.correct)
+  with_meet(() => check_survives_faults(sample.arguments))
+}
+
+test "whatever fails while an earlier crash is cleaned up, nothing is lost" with scenarios {
+  with_meet(() => {
+    log = read_file("meet/changes.jsonl") else panic("the meet has a log")
+    write_file("meet/changes.jsonl", log + log + `{"change":{"rec`)
+    check_survives_faults(Sample.correct.arguments)
+  })
+}
+
+test "whatever fails, a new meet can be started" with scenarios {
+  scenarios.run(main, autostart: false, () => check_survives_faults(Sample.open_event.arguments))
+}
+
+test "two commands at once act as if one ran after the other" (first: Sample, second: Sample)
+    with scenarios {
+  with_meet(() => check_concurrent(first.arguments, second.arguments, reads: ["meet show"]))
+}
+
+test "a meet can be started while another command uses it" with scenarios {
+  (first, second) = each(
+    (Sample.open_event, Sample.retrim),
+    (Sample.open_event, Sample.show),
+    (Sample.show, Sample.open_event),
+  )
+  scenarios.run(main, autostart: false, () => {
+    check_concurrent(first.arguments, second.arguments, reads: ["meet show"])
+  })
+}
+
+test "several scorekeepers lose no acknowledged mark, whatever fails" with scenarios {
+  with_meet(() => {
+    results = simulate(() => tasks.map_index(3, judge => scores("record 3m Bo K{judge} {judge}")))
+
+    // This change builds on whatever the failure left behind.
+    expect scores("correct 3m Ann J1 5").exit_code == 0
+    power_loss()
+
+    shown = scores("show").stdout
+    expect shown.contains("J1=5.00")
+    for judge, result in results {
+      if result.stdout.starts_with("saved") { expect shown.contains("K{judge}={judge}.00") }
+    }
   })
 }

@@ -3,7 +3,7 @@
 // Each line of the journal holds one change together with the averages that it led to, so the two
 // are saved together or not at all.
 import json { Json }
-import ./journal
+import ./journal { JournalError }
 import ./meets { Change, Meet }
 import ./sheets { Score }
 
@@ -26,7 +26,9 @@ pub table InvalidReason | message: Str {
 pub fn load(folder: Path) -> Meet {
   claim never uses files except [files.read]
 
-  replay(journal.read(folder))
+  lines = journal.read(folder)
+  if lines.is_empty() { fail JournalError.no_journal }  // Its first change was never committed.
+  replay(lines)
 }
 
 // Saves the change and returns the meet with it made. The change is durable when this returns.
@@ -39,8 +41,11 @@ pub fn commit(folder: Path, change: Change) -> Meet {
       and line == encoded
   }
 
-  if change is :trim(_, _) { journal.create(folder) }  // No other change can be a meet's first.
+  can_start_meet = change is :trim(_, _)
+  if can_start_meet { journal.create(folder) }
   (writer, lines) = journal.open(folder)
+  if lines.is_empty() and not can_start_meet { fail JournalError.no_journal }
+
   var meet = replay(lines)
   writer.append(apply_and_encode(edit meet, change))
   meet

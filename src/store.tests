@@ -32,6 +32,12 @@ test "each line holds a change and the averages that it led to" {
   ]
 }
 
+test "there's no meet until its first change is committed" {
+  journal.create("meet")
+  expect load("meet") fails JournalError.no_journal
+  expect commit("meet", :record(ann("a"), 6)) fails JournalError.no_journal
+}
+
 test "a refused change writes nothing" {
   _ = commit_two_marks()
   before = copy Fs.files
