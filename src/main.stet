@@ -18,6 +18,7 @@ type Command =
   | trim(event: Name, TrimOptions)  // open an event, or change how many marks it drops
   | record(event: Name, competitor: Name, judge: Name, mark: Score)  // enter a judge's mark
   | correct(event: Name, competitor: Name, judge: Name, mark: Score)  // replace a mark
+  | withdraw(event: Name, competitor: Name, judge: Name)  // remove a mark
   | show(event: Name?)  // print the averages, with dropped marks in parentheses
 
 data TrimOptions {
@@ -44,6 +45,8 @@ fn run(folder: Path, command: Command) -> Text {
       save(folder, :record(Slot { event, competitor, judge }, mark))
     :correct(event, competitor, judge, mark) =>
       save(folder, :correct(Slot { event, competitor, judge }, mark))
+    :withdraw(event, competitor, judge) =>
+      save(folder, :withdraw(Slot { event, competitor, judge }))
     :show(event) => show(folder, event)
   }
 }
@@ -52,7 +55,7 @@ fn save(folder: Path, change: Change) -> Text {
   meet = store.commit(folder, change)
   "saved\n" + match change {
     :trim(event, _) => report.event_table(event, meet.events[event])
-    :record(slot, _) | :correct(slot, _) =>
+    :record(slot, _) | :correct(slot, _) | :withdraw(slot) =>
       report.competitor_table(slot.event, meet.events[slot.event], slot.competitor)
   }
 }

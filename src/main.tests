@@ -30,6 +30,17 @@ test "a correction lets a dropped mark count again" with scenarios {
   })
 }
 
+test "withdrawing marks takes away the average, and then the competitor" with scenarios {
+  with_meet(() => {
+    expect scores("withdraw 3m Ann J1").stdout
+      == "saved\n" + heading + "Ann  no average yet  J2=6.00  J3=9.50\n"
+    expect scores("withdraw 3m Ann J1") == refusal("J1 hasn't marked Ann in 3m")
+    expect scores("withdraw 3m Ann J2").exit_code == 0
+    expect scores("withdraw 3m Ann J3").stdout == "saved\n" + heading
+    expect scores("show").stdout == heading
+  })
+}
+
 test "events are shown together or alone, each with its own trim" with scenarios {
   with_meet(() => {
     for command in ["trim 1m --lowest 0 --highest 1", "record 1m Bo J1 8"] {
@@ -96,6 +107,7 @@ table Sample | arguments: Str {
   record     | "meet record 3m Ann J4 8"
   rival      | "meet record 3m Ann J4 3"
   correct    | "meet correct 3m Ann J1 5"
+  withdraw   | "meet withdraw 3m Ann J1"
   show       | "meet show"
 }
 
@@ -108,7 +120,7 @@ fn check_survives_faults(arguments: Str) {
 }
 
 test "whatever fails, a change and its averages are saved together or not at all" with scenarios {
-  sample = each(Sample.retrim, Sample.record, Sample.correct)
+  sample = each(Sample.retrim, Sample.record, Sample.correct, Sample.withdraw)
   with_meet(() => check_survives_faults(sample.arguments))
 }
 

@@ -3,9 +3,9 @@ import ./sheets { Score, Sheet, Trim }
 
 pub type Meet { pub readonly events: Map<Text, Event> = Map() }
 
-// A competitor has a sheet in `sheets` from their first mark on.
+// A competitor has a sheet only while they have a mark.
 pub type Event { pub readonly trim: Trim, pub readonly sheets: Map<Text, Sheet> }
-  claim every _, sheet in @sheets { sheet.trim == @trim }
+  claim every _, sheet in @sheets { sheet.trim == @trim and not sheet.marks.is_empty() }
 
 // The place for one judge's mark for one competitor in one event.
 pub data Slot { event: Text, competitor: Text, judge: Text }
@@ -14,6 +14,7 @@ pub type Change =
   | trim(event: Text, trim: Trim)  // This also opens the event, if it's new.
   | record(slot: Slot, score: Score)
   | correct(slot: Slot, score: Score)
+  | withdraw(slot: Slot)  // This is for a mark that was entered in the wrong place.
 
 pub type Refusal = no_event(Text) | no_mark(Slot) | already_marked(slot: Slot, score: Score)
 
@@ -62,6 +63,11 @@ pub fn Meet.apply(edit self, change: Change) {
       if event.score_for(slot.competitor, slot.judge) is none { fail Refusal.no_mark(slot) }
       event.set_score(slot.competitor, slot.judge, score)
     }
+    :withdraw(slot) => {
+      edit event = @events.get(slot.event) else fail Refusal.no_event(slot.event)
+      if event.score_for(slot.competitor, slot.judge) is none { fail Refusal.no_mark(slot) }
+      event.remove_score(slot.competitor, slot.judge)
+    }
   }
 }
 
@@ -80,18 +86,30 @@ fn Event.set_score(edit self, competitor: Str, judge: Str, score: Score) {
   sheet = sheet.with_score(judge, score)
 }
 
+fn Event.remove_score(edit self, competitor: Str, judge: Str) {
+  require @sheets.has(competitor)
+
+  rest = @sheets[competitor].with_score(judge, none)
+  if rest.marks.is_empty() {
+    @sheets.retain((name, _) => name != competitor)
+  } else {
+    @sheets[competitor] = rest
+  }
+}
+
 spec fn is_allowed(meet: Meet, change: Change) -> Bool {
   match change {
     :trim(_, _) => true
     :record(slot, score) =>
       meet.events.has(slot.event) and (meet.score_at(slot) is none or meet.score_at(slot) == score)
-    :correct(slot, _) => meet.score_at(slot) is not none
+    :correct(slot, _) | :withdraw(slot) => meet.score_at(slot) is not none
   }
 }
 
 spec fn score_after(change: Change, slot: Slot, before: Score?) -> Score? {
   match change {
     :record(named, score) | :correct(named, score) if named == slot => score
+    :withdraw(named) if named == slot => none
     else => before
   }
 }

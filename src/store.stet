@@ -88,7 +88,7 @@ fn averages_after(meet: Meet, change: Change) -> List<Average> {
       competitor,
       average: sheet.average,
     })
-    :record(slot, _) | :correct(slot, _) => {
+    :record(slot, _) | :correct(slot, _) | :withdraw(slot) => {
       sheet = meet.events[slot.event].sheets.get(slot.competitor)
       [Average { competitor: slot.competitor, average: sheet?.average }]
     }
