@@ -5,6 +5,7 @@ import system
 import unicode
 import ./journal { JournalError }
 import ./meets { Change, Refusal, Slot }
+import ./names
 import ./report
 import ./sheets { Count, Score, Trim }
 import ./store
@@ -51,8 +52,8 @@ fn run(folder: Path, command: Command) -> Text {
   }
 }
 
-fn save(folder: Path, change: Change) -> Text {
-  meet = store.commit(folder, change)
+fn save(folder: Path, requested: Change) -> Text {
+  store.Saved { change, meet } = store.commit(folder, requested)
   "saved\n" + match change {
     :trim(event, _) => report.event_table(event, meet.events[event])
     :record(slot, _) | :correct(slot, _) | :withdraw(slot) =>
@@ -62,7 +63,8 @@ fn save(folder: Path, change: Change) -> Text {
 
 fn show(folder: Path, only_event: Name?) -> Text {
   meet = store.load(folder)
-  name = only_event else return report.meet_table(meet)
+  typed = only_event else return report.meet_table(meet)
+  name = names.respell_event(meet, typed)
   report.event_table(name, meet.events.get(name) else fail Refusal.no_event(name))
 }
 

@@ -53,6 +53,24 @@ test "events are shown together or alone, each with its own trim" with scenarios
   })
 }
 
+test "a name matches whatever its case and the spaces around it" with scenarios {
+  with_meet(() => {
+    expect scores("record 3M ann j1 8")
+      == refusal("J1 already gave Ann 7.00 in 3m; `correct` changes it")
+    for command in [
+      "trim 3M --lowest 1 --highest 1",
+      "correct 3M ' ANN ' j1 8",
+      "withdraw 3M ann j2",
+      "record 3M ann J4 5",
+    ] {
+      expect scores(command).exit_code == 0
+    }
+
+    expect scores("show").stdout == heading + "Ann  8.00  (J4=5.00)  J1=8.00  (J3=9.50)\n"
+    expect scores("show 3M") == scores("show")
+  })
+}
+
 test "a refusal says why, and changes nothing" with scenarios {
   with_meet(() => {
     before = scores("show")

@@ -5,6 +5,7 @@
 import json { Json }
 import ./journal { JournalError }
 import ./meets { Change, Meet }
+import ./names
 import ./sheets { Score }
 
 data Entry { change: Change, averages: List<Average> }
@@ -31,24 +32,30 @@ pub fn load(folder: Path) -> Meet {
   replay(lines)
 }
 
-// Saves the change and returns the meet with it made. The change is durable when this returns.
-pub fn commit(folder: Path, change: Change) -> Meet {
+// A change as it was saved, with its names spelled the meet's way, and the meet with it made.
+pub data Saved { change: Change, meet: Meet }
+
+// The change is durable when this returns.
+pub fn commit(folder: Path, requested: Change) -> Saved {
   claim if succeeds { journal.Writer.append returned _ }
   claim journal.Writer.append.calls.size <= 1
   claim before journal.Writer.append(_, line) {
-    last apply_and_encode(change: applied) returned encoded
-      and applied == change
+    last names.respell(change: typed) returned respelled
+      and typed == requested
+      and last apply_and_encode(change: applied) returned encoded
+      and applied == respelled
       and line == encoded
   }
 
-  can_start_meet = change is :trim(_, _)
+  can_start_meet = requested is :trim(_, _)
   if can_start_meet { journal.create(folder) }
   (writer, lines) = journal.open(folder)
   if lines.is_empty() and not can_start_meet { fail JournalError.no_journal }
 
   var meet = replay(lines)
+  change = names.respell(meet, requested)
   writer.append(apply_and_encode(edit meet, change))
-  meet
+  Saved { change, meet }
 }
 
 // Makes the change in memory, and returns the line that saves it.

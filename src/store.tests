@@ -10,7 +10,7 @@ fn ann(judge: Str) -> Slot { Slot { event: "3m", competitor: "Ann", judge } }
 fn commit_two_marks() -> Meet {
   _ = commit("meet", :trim("3m", Trim { lowest: 1, highest: 0 }))
   _ = commit("meet", :record(ann("a"), 6))
-  commit("meet", :record(ann("b"), 7.5))
+  commit("meet", :record(ann("b"), 7.5)).meet
 }
 
 test "what was committed is what's loaded" {
@@ -47,9 +47,10 @@ test "a refused change writes nothing" {
 
 test "any name survives being saved" (name: Text) {
   _ = commit("meet", :trim(name, Trim { lowest: 0, highest: 0 }))
-  slot = Slot { event: name, competitor: "{name}\n", judge: name }
-  _ = commit("meet", :record(slot, 7))
-  expect load("meet").score_at(slot) == 7
+  slot = Slot { event: name, competitor: "{name}\n.", judge: name }
+  saved = commit("meet", :record(slot, 7))
+  expect load("meet") == saved.meet
+  expect saved.change is :record(respelled, _) and saved.meet.score_at(respelled) == 7
 }
 
 test "a line with a good checksum is still checked against the marks" {

@@ -1,0 +1,36 @@
+// Matches typed names to the meet's, so that "ann" can't split Ann's marks over two rows, and "j1"
+// can't give J1 a second mark. The spelling that came first is the one that's kept.
+import unicode
+import ./meets { Change, Meet, Slot }
+
+pub fn respell(meet: Meet, change: Change) -> Change {
+  match change {
+    :trim(event, trim) => :trim(respell_event(meet, event), trim)
+    :record(slot, score) => :record(respell_slot(meet, slot), score)
+    :correct(slot, score) => :correct(respell_slot(meet, slot), score)
+    :withdraw(slot) => :withdraw(respell_slot(meet, slot))
+  }
+}
+
+pub fn respell_event(meet: Meet, typed: Str) -> Text { spelling(meet.events.keys(), typed) }
+
+fn respell_slot(meet: Meet, typed: Slot) -> Slot {
+  event_name = respell_event(meet, typed.event)
+  event = meet.events.get(event_name) else return typed
+  competitor = spelling(event.sheets.keys(), typed.competitor)
+  judges = if event.sheets.get(competitor) is some(sheet) {
+    sheet.marks.map(mark => mark.judge)
+  } else {
+    List<Text>()
+  }
+
+  Slot { event: event_name, competitor, judge: spelling(judges, typed.judge) }
+}
+
+fn spelling(known: [Text], typed: Str) -> Text {
+  key = unicode.name_key(typed)
+  known.first_where(name => unicode.name_key(name) == key) else unicode.trim(typed)
+}
+
+expect spelling(["Ann", "Zoë"], " ZOE\u{308} ") == "Zoë"
+expect spelling(["Ann", "Zoë"], " Zoe ") == "Zoe"
