@@ -4,6 +4,7 @@ import server/scenarios {
   CommandResult, check_all_or_nothing, check_concurrent, power_loss, read_file, run_command,
   start_command, write_file,
 }
+import ./model { Model, Row, Step }
 
 fn scores(arguments: Str) -> CommandResult { run_command("meet {arguments}") }
 
@@ -115,6 +116,21 @@ test "a change stays saved if nobody reads the answer" with scenarios {
     process.close_output()
     expect process.wait_for_exit(1m) == 4
     expect scores("show").stdout.contains("J1=8.00")
+  })
+}
+
+test "the commands agree with a simple model" (steps: List<Step>) with scenarios {
+  // One competitor starts with a full panel, so that even a short run has averages to move.
+  row = Row { event: false, competitor: false }
+  var opening: List<Step> = [:trim(false, 1, 1)]
+  for judge in 0..5 { opening.push(:record(row, judge, 16 - judge)) }
+
+  scenarios.run(main, autostart: false, () => {
+    var expected = Model {}
+    for step in opening + steps {
+      expect scores(step.arguments()).exit_code == if expected.follow(step) { 0 } else { 1 }
+      expect scores("show").stdout.words().list() == expected.shown().words().list()
+    }
   })
 }
 
