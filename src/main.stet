@@ -10,6 +10,10 @@ import ./report
 import ./sheets { Count, Score, Trim }
 import ./store
 
+// Only the journal writes files, and only `commit` gives it lines.
+claim never uses files except [files.read, journal.create, journal.open, journal.Writer.append]
+claim never uses journal.Writer.append except [store.commit]
+
 // Keeps judges' marks and each competitor's trimmed average in the folder MEET.
 data Options { meet: cli.File, command: Command }
 
@@ -39,6 +43,9 @@ const exit_output_lost: u8 = 4
 
 // Returns what to print.
 fn run(folder: Path, command: Command) -> Text {
+  claim if succeeds and command is not :show(_) { save returned _ }
+  claim if command is :show(_) { save never called }
+
   match command {
     :trim(event, options) =>
       save(folder, :trim(event, Trim { lowest: options.lowest, highest: options.highest }))
@@ -53,6 +60,10 @@ fn run(folder: Path, command: Command) -> Text {
 }
 
 fn save(folder: Path, requested: Change) -> Text {
+  claim if succeeds {
+    any store.commit(_, committed) returned _ { committed == requested }
+  }
+
   store.Saved { change, meet } = store.commit(folder, requested)
   "saved\n" + match change {
     :trim(event, _) => report.event_table(event, meet.events[event])
@@ -82,6 +93,9 @@ fn complain(exit_code: u8, message: Str) -> u8 {
 }
 
 fn main() -> u8 {
+  // Nothing is acknowledged until it has been done.
+  claim before io.write_stdout(_) { run returned _ }
+
   options = cli.read<Options>("scores") catch e { return cli.report(e) }
   meet = options.meet.text()
   output = run(options.meet.path(), options.command) catch e {
