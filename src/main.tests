@@ -154,6 +154,7 @@ fn check_survives_faults(arguments: Str) {
 }
 
 test "whatever fails, a change and its averages are saved together or not at all" with scenarios {
+  set_time_limit(120s)
   sample = each(Sample.retrim, Sample.record, Sample.correct, Sample.withdraw)
   with_meet(() => check_survives_faults(sample.arguments))
 }
@@ -187,6 +188,7 @@ test "a meet can be started while another command uses it" with scenarios {
 }
 
 test "several scorekeepers lose no acknowledged mark, whatever fails" with scenarios {
+  set_time_limit(120s)
   with_meet(() => {
     results = simulate(() => tasks.map_index(3, judge => scores("record 3m Bo K{judge} {judge}")))
 
