@@ -70,11 +70,12 @@ fn apply_and_encode(edit meet: Meet, change: Change) -> Text {
 
 // Rebuilds the meet, and checks every stored average against the marks that it was stored with.
 fn replay(lines: [u8]) -> Meet {
-  var meet = Meet(), line_number = 0
-  if lines.is_empty() { return meet }
-
-  for line in (lines.strip_suffix("\n") else lines).split('\n') {
+  var meet = Meet(), line_number = 0, rest = lines
+  while not rest.is_empty() {
     line_number += 1
+    (line, some(after)) = rest.cut('\n') else fail InvalidEntry { line_number, reason: :unreadable }
+    rest = after
+
     entry = json.decode_saved<Entry>(line) catch _ {
       fail InvalidEntry { line_number, reason: :unreadable }
     }

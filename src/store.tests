@@ -72,3 +72,9 @@ test "a line with a good checksum is still checked against the marks" {
   writer.append(line)
   expect load("meet") fails InvalidEntry { line_number: 4, reason }
 }
+
+test "a last line with no end is refused, since the next one would be joined to it" {
+  line = json.encode(Entry { change: :trim("3m", Trim { lowest: 0, highest: 0 }), averages: [] })
+  expect replay(line + "\n").events.has("3m")
+  expect replay(line) fails InvalidEntry { line_number: 1, reason: :unreadable }
+}
