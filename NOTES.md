@@ -17,3 +17,15 @@
 5. A judge has one mark for a competitor in an event, and only a correction changes it.
 6. A change touches no mark but the one that I named, and a refused change touches nothing.
 7. If the files are damaged I'm told so. I'm never shown wrong or missing marks as if all were well.
+
+## Other rules
+- Averages are rounded to two decimal places, and halves go up. A mark with more places is refused.
+- Tied marks are ranked by the judge's name, byte by byte. So the first name is dropped at the low
+  end and the last at the high end, whatever order they were entered in.
+- An average appears as soon as one mark is left after trimming. Until then no mark shows as dropped.
+- Only `trim` makes a meet or an event, so a mistyped one is refused when a mark is entered.
+- Recording the same mark again succeeds. Withdrawing a mark that isn't there is refused.
+- A competitor is listed from their first mark until their last is withdrawn. Events and competitors
+  are shown in the order that they were entered.
+- Names match whatever their case and the spaces around them, and keep their first spelling. They
+  can't be blank or have control characters.
