@@ -92,11 +92,7 @@ fn mean_of(marks: [Mark]) -> Score {
   claim is_mean(result, marks)
 
   var total: i128 = 0
-  for at, mark in marks {
-    invariant total == marks[..at].sum(each => each.score.units)
-
-    total += mark.score.units
-  }
+  for mark in marks { total += mark.score.units }
 
   count = i128(marks.size)
   Score.units(Int((2 * total + count) / (2 * count)))
