@@ -56,8 +56,8 @@ is the engine that joins them.
   another, and correcting or withdrawing needs one to be there.
 - In memory, a change does just what it names and leaves every other mark and trim alone. A refused
   one changes nothing.
-- A change is written as one line, which reads back as that change with its averages. The line is
-  synced before the head is replaced, and `saved` is only printed after both.
+- A change is written as one line, which reads back as that change with its averages, and goes just
+  past the committed ones. It's synced before the head is saved, and `saved` is printed after both.
 - `show` writes no file.
 
 ## What's checked on every run
@@ -67,5 +67,6 @@ The log's size and checksum, and that each stored average matches the marks.
 - That this order of writes really survives a crash. A simulated disk tries kills, power cuts and
   errors at each file operation, including those of recovery, and test/kill.py kills the real program.
 - That commands which run at once don't disturb each other, and that damage is reported.
-- Which averages go in a change's line, rebuilding the meet from the log, matching names, breaking
-  ties and the printed table. Generated commands are compared with the model in src/model.tests.
+- Which averages go in a change's line, what goes in the head, rebuilding the meet from the log,
+  matching names, breaking ties and the printed table. Generated commands are compared with the model
+  in src/model.tests.

@@ -66,6 +66,10 @@ pub fn open(folder: Path) -> (Writer, List<u8>) {
 pub fn Writer.append(take self, line: Str) {
   require not line.has('\n')
   claim before io.save(_, _, _) { last io.File.sync returned _ }
+  claim before io.File.write_at(_, at, written) {
+    at == old @head.size and written == "{line}\n".bytes
+  }
+
   claim before io.File.sync(_) { last io.File.write_at returned _ }
   claim if succeeds { io.save returned _ }
 

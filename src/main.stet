@@ -73,6 +73,8 @@ fn save(folder: Path, requested: Change) -> Text {
 }
 
 fn show(folder: Path, only_event: Name?) -> Text {
+  claim never uses files except [files.read]
+
   meet = store.load(folder)
   typed = only_event else return report.meet_table(meet)
   name = names.respell_event(meet, typed)

@@ -61,7 +61,7 @@ pub fn commit(folder: Path, requested: Change) -> Saved {
 // Makes the change in memory, and returns the line that saves it.
 fn apply_and_encode(edit meet: Meet, change: Change) -> Text {
   claim if succeeds {
-    json.try_decode<Entry>(result) == Entry { change, averages: averages_after(meet, change) }
+    json.spells(result, Entry { change, averages: averages_after(meet, change) })
   }
 
   meet.apply(change)
