@@ -8,6 +8,9 @@
   are chosen for each event, and can be changed after marks have been entered.
 - **Does a competitor have several dives in an event?** The spec speaks of one mark from each judge,
   so no. A meet with rounds can make each round an event.
+- **Should a whole line past the head be kept?** A head.json that's put back from just one change ago
+  leaves the same files as a crash before that change was committed. It's taken as a crash, so rule 7
+  misses this case. Keeping the line would cover it, but would also save changes that had failed.
 
 ## Rules that must always hold
 1. Once I've been told that a change is saved, it's there after any crash, even one during recovery.

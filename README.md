@@ -38,9 +38,14 @@ does no harm. Several commands can run at once.
 - `head.json` has the size and the CRC-32 of the part of that log that's committed.
 
 A change is added to the log and synced, and is then committed by replacing the head atomically.
-Anything past the head's size is left over from a crash: `show` ignores it, and the next change cuts
-it off. Anything wrong before it is damage, and every command refuses to go on. To back up a meet,
-copy the head and then the log. Restore both together, since an older head hides later changes.
+So a crash leaves at most one change past the head's size: `show` ignores it, and the next change
+cuts it off. A second change there means that head.json is an old one. That's damage, as is anything
+wrong before the head's size, and every command then refuses to go on and leaves the files alone.
+
+To back up a meet, copy both files while no change is running, as `flock meet cp -r meet backup`
+does, and restore them together. A head that's just one change old looks like a crash, and loses
+that change. If an older one is reported, put the right head back, or write one with the size and
+the CRC-32 of the log's whole lines.
 
 Each command reads the whole log, and checks every stored average against the marks. That took 3 ms
 for 2,000 marks, and 0.6 s and 230 MB for a million.

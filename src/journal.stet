@@ -4,14 +4,18 @@
 // log is committed and what its checksum is. An append syncs its line and then replaces the head,
 // which is atomic, so that's the moment at which the line is committed.
 //
-// So recovery never has to guess. Whatever lies past the head's size was never acknowledged, and
-// can go. Whatever is wrong before it is damage, even in the last line, and is reported.
+// So a crash leaves at most one line past the head's size, which was never acknowledged and can go.
+// A second line there means that the head is an old one. That's damage, and is reported, as is
+// whatever is wrong before the head's size, even in the last line.
 import crc
 import io
 import json { Json }
 
 const log_name = "changes.jsonl"
 const head_name = "head.json"
+
+// This is found where one of the store's lines follows another, and nowhere else.
+const line_boundary = "\n\{\"change\":"
 
 data Head { size: Size, crc32: u32 }
 Head is Json { is_saved = true }
@@ -22,6 +26,7 @@ pub table JournalError | message: Str {
   invalid_head         | "head.json can't be understood"
   short_log            | "changes.jsonl is missing or has been cut short"
   wrong_checksum       | "changes.jsonl doesn't match the checksum in head.json"
+  stale_head           | "head.json is older than changes.jsonl, and leaves out saved changes"
 }
 
 // One run's turn at changing the journal. Other writers wait until it's dropped.
@@ -41,7 +46,12 @@ pub fn create(folder: Path) {
 pub fn read(folder: Path) -> List<u8> {
   claim never uses files except [files.read]
 
-  read_committed(folder, read_head(folder))
+  head = read_head(folder)
+  (lines, leftover) = read_log(folder, head)
+
+  // Writers may have added those lines since the head was read, but then they've replaced it too.
+  if has_second_line(leftover) and read_head(folder) == head { fail JournalError.stale_head }
+  lines
 }
 
 // Waits for the turn, recovers from any crash, and returns the committed lines too.
@@ -51,7 +61,8 @@ pub fn open(folder: Path) -> (Writer, List<u8>) {
   }
 
   head = read_head(folder)
-  lines = read_committed(folder, head)
+  (lines, leftover) = read_log(folder, head)
+  if has_second_line(leftover) { fail JournalError.stale_head }
 
   // Both steps of recovery are safe to repeat. Opening the log syncs the folder, which makes the
   // head durable if its writer was killed just after replacing it. Then any uncommitted end goes.
@@ -91,20 +102,20 @@ fn read_head(folder: Path) -> Head {
   json.decode_saved<Head>(saved) catch _ { fail JournalError.invalid_head }
 }
 
-fn read_committed(folder: Path, head: Head) -> List<u8> {
+// Returns the log's committed lines, and whatever comes after them.
+fn read_log(folder: Path, head: Head) -> (List<u8>, List<u8>) {
   claim if succeeds {
-    result.size == head.size and crc.crc32(0, result) == head.crc32
+    result.0.size == head.size and crc.crc32(0, result.0) == head.crc32
   }
 
-  lines = read_log_start(folder, head.size) else fail JournalError.short_log
+  // A new journal has no log yet.
+  var lines = io.read("{folder}/{log_name}") catch io.Error { reason: :missing, .. } { List<u8>() }
+  if lines.size < head.size { fail JournalError.short_log }
+  leftover = lines.split_off(head.size)
   if crc.crc32(0, lines) != head.crc32 { fail JournalError.wrong_checksum }
-  lines
+  (lines, leftover)
 }
 
-// Returns none if the log has fewer bytes than that.
-fn read_log_start(folder: Path, size: Size) -> List<u8>? {
-  if size == 0 { return some([]) }  // The log may not have been made yet.
-  log = io.open("{folder}/{log_name}") catch io.Error { reason: :missing, .. } { return none }
-  if log.size() < size { return none }
-  log.read_exact(0, size)
-}
+// Counting line ends would mistake some crashes for damage. A power cut can leave garbage in a
+// line, or leave it on top of a longer one that recovery had cut off.
+fn has_second_line(leftover: [u8]) -> Bool { leftover.contains(line_boundary) }

@@ -110,6 +110,28 @@ test "a mark that was altered on the disk is reported and not shown" with scenar
   })
 }
 
+test "an old head is reported by every command, and no later mark is erased" with scenarios {
+  (later_marks, sample) = (each(2, 3), each(Sample.all))
+  with_meet(() => {
+    old_head = read_file("meet/head.json") else panic("the meet has a head")
+    for judge in 0..later_marks { expect scores("record 3m Bo K{judge} 8").exit_code == 0 }
+    head = read_file("meet/head.json") else panic("the meet has a head")
+    (log, shown) = (read_file("meet/changes.jsonl"), scores("show"))
+
+    write_file("meet/head.json", old_head)
+    expect run_command(sample.arguments) == CommandResult {
+      exit_code: 3,
+      stderr: "scores: meet is damaged: "
+        + "head.json is older than changes.jsonl, and leaves out saved changes\n",
+    }
+
+    expect read_file("meet/changes.jsonl") == log and read_file("meet/head.json") == old_head
+
+    write_file("meet/head.json", head)
+    expect scores("show") == shown
+  })
+}
+
 test "a change stays saved if nobody reads the answer" with scenarios {
   with_meet(() => {
     process = start_command("meet record 3m Bo J1 8")
@@ -160,9 +182,12 @@ test "whatever fails, a change and its averages are saved together or not at all
 }
 
 test "whatever fails while an earlier crash is cleaned up, nothing is lost" with scenarios {
+  set_time_limit(120s)
+  torn = `{"change":{"rec`
+  leftover = each(torn + "", torn + "x".repeat(500) + "\n")
   with_meet(() => {
     log = read_file("meet/changes.jsonl") else panic("the meet has a log")
-    write_file("meet/changes.jsonl", log + log + `{"change":{"rec`)
+    write_file("meet/changes.jsonl", log + leftover)
     check_survives_faults(Sample.correct.arguments)
   })
 }

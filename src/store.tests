@@ -78,3 +78,38 @@ test "a last line with no end is refused, since the next one would be joined to 
   expect replay(line + "\n").events.has("3m")
   expect replay(line) fails InvalidEntry { line_number: 1, reason: :unreadable }
 }
+
+test "a head from before the first change is reported, and isn't taken for a new meet" {
+  journal.create("meet")
+  first_head = io.read("meet/head.json")
+  _ = commit_two_marks()
+  io.save("meet/head.json", first_head)
+  expect load("meet") fails JournalError.stale_head
+  expect commit("meet", :trim("1m", Trim { lowest: 0, highest: 0 })) fails JournalError.stale_head
+}
+
+test "changes that are committed just after a reader has read the head don't make it seem old" {
+  before = commit_two_marks()
+  earlier_head = io.read("meet/head.json")
+  for judge in ["c", "d"] { _ = commit("meet", :record(ann(judge), 8)) }
+
+  Fs.read.answer_next(:ok(earlier_head))
+  expect load("meet") == before
+}
+
+test "what two power cuts in a row leave is never taken for damage" {
+  set_time_limit(120s)
+  _ = commit_two_marks()
+  Disk.garbles_torn_writes = each(false, true)
+
+  // The second line is the shorter, so that the end of the first may be left after it.
+  for judge in ["c".repeat(600), "d"] {
+    Disk.power_loss_after = each(1..5)
+    _ = commit("meet", :record(ann(judge), 9)) catch io.Error(_) {}
+    Disk.restart(each(0..10))
+  }
+
+  expect load("meet").score_at(ann("b")) == 7.5
+  saved = commit("meet", :record(ann("e"), 8))
+  expect load("meet") == saved.meet
+}
