@@ -23,7 +23,7 @@ type Command =
   | trim(event: Name, TrimOptions)  // open an event, or change how many marks it drops
   | record(event: Name, competitor: Name, judge: Name, mark: Score)  // enter a judge's mark
   | correct(event: Name, competitor: Name, judge: Name, mark: Score)  // replace a mark
-  | withdraw(event: Name, competitor: Name, judge: Name)  // remove a mark
+  | withdraw(event: SavedName, competitor: SavedName, judge: SavedName)  // remove a mark
   | show(event: Name?)  // print the averages, with dropped marks in parentheses
 
 data TrimOptions {
@@ -31,7 +31,11 @@ data TrimOptions {
   highest: Count,  // drop the N highest marks
 }
 
-type Name = Text where is_name(it), "can't be blank or have control characters"
+type Name = Text
+  where is_name(it) and names.is_visible(it), "can't be blank or have control characters"
+
+// Invisible names were once accepted, and a mark that was saved under one can still be withdrawn.
+type SavedName = Text where is_name(it), "can't be blank or have control characters"
 
 fn is_name(text: Str) -> Bool {
   not unicode.trim(text).is_empty() and not text.chars.any(char => char.is_unsafe_to_print())

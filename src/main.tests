@@ -1,4 +1,5 @@
 // These tests run the real main on a simulated machine.
+import crc
 import tasks
 import server/scenarios {
   CommandResult, check_all_or_nothing, check_concurrent, power_loss, read_file, run_command,
@@ -97,6 +98,52 @@ test "a bad mark, count or name is a usage error" with scenarios {
     expect scores("record 3m ' ' J1 7").exit_code == 2
     expect scores("record 3m 'Bo\u{1b}' J1 7").exit_code == 2
   })
+}
+
+test "a name that shows as nothing is a usage error" with scenarios {
+  name = each("\u{200b}", " \u{feff}\u{a0}\u{2060}", "\u{ad}", "\u{3164}", "\u{2800}", "\u{301}")
+  with_meet(() => {
+    log = read_file("meet/changes.jsonl")
+    for command in [
+      "trim '{name}' --lowest 0 --highest 0",
+      "record 3m '{name}' J1 7",
+      "record 3m Ann '{name}' 7",
+    ] {
+      result = scores(command)
+      expect result.exit_code == 2 and result.stderr.contains("can't be blank")
+    }
+
+    expect read_file("meet/changes.jsonl") == log
+  })
+}
+
+test "a name in any script is kept as it was typed, joiners and all" with scenarios {
+  name = each("李", "Zoe\u{308}", "علی\u{200c}رضا", "🏊\u{200d}♀\u{fe0f}", "7", "?")
+  with_meet(() => {
+    expect scores("record 3m '{name}' J1 7").stdout
+      == "saved\n{heading}{name}  no average yet  J1=7.00\n"
+  })
+}
+
+test "a mark that an earlier version saved under an invisible name can be withdrawn"
+    with scenarios {
+  with_meet(() => {
+    before = scores("show")
+    add_first_mark_to_files("\u{200b}")
+    expect scores("show").stdout.contains("J1=8.00")
+    expect scores("withdraw 3m '\u{200b}' J1").exit_code == 0
+    expect scores("show") == before
+  })
+}
+
+// Saves an 8 from J1 without going through the command, so that the name isn't checked or matched.
+fn add_first_mark_to_files(competitor: Str) {
+  var log = read_file("meet/changes.jsonl") else panic("the meet has a log")
+  line = `{"change":{"record":[{"event":"3m","competitor":"NAME","judge":"J1"},8.00]},`
+    + `"averages":[{"competitor":"NAME","average":null}]}`
+  log += line.replace("NAME", competitor) + "\n"
+  write_file("meet/changes.jsonl", log)
+  write_file("meet/head.json", "\{\"size\":{log.size},\"crc32\":{crc.crc32(0, log)}}")
 }
 
 test "a mark that was altered on the disk is reported and not shown" with scenarios {

@@ -34,3 +34,15 @@ fn spelling(known: [Text], typed: Str) -> Text {
 
 expect spelling(["Ann", "Zoë"], " ZOE\u{308} ") == "Zoë"
 expect spelling(["Ann", "Zoë"], " Zoe ") == "Zoe"
+
+// Whether the name puts anything on the screen.
+pub fn is_visible(name: Str) -> Bool { name.chars.any(char => not is_blank(char)) }
+
+const empty_braille_cell: Char = '\u{2800}'
+
+fn is_blank(char: Char) -> Bool {
+  char.is_space()
+    or unicode.is_default_ignorable(char)
+    or unicode.char_width(char) == 0
+    or char == empty_braille_cell
+}
