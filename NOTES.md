@@ -30,5 +30,8 @@
 - Recording the same mark again succeeds. Withdrawing a mark that isn't there is refused.
 - A competitor is listed from their first mark until their last is withdrawn. Events and competitors
   are shown in the order that they were entered.
-- Names match whatever their case and the spaces around them, and keep their first spelling. They
-  can't be blank or have control characters.
+- Names match whatever their case, the spaces around them and any invisible characters in them, such
+  as U+200B, and keep their first spelling. They can't have control characters or be blank, which
+  includes any that shows as nothing.
+- `withdraw` can still remove a mark that an earlier version saved under an invisible name, or under
+  one of two names that now match, if that name is typed exactly.

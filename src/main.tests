@@ -136,6 +136,26 @@ test "a mark that an earlier version saved under an invisible name can be withdr
   })
 }
 
+test "an invisible character can't give a judge a second mark" with scenarios {
+  judge = each("J1\u{200b}", "\u{feff} j1", "J\u{ad}1")
+  with_meet(() => {
+    expect scores("record 3m\u{200b} A\u{2060}nn '{judge}' 8")
+      == refusal("J1 already gave Ann 7.00 in 3m; `correct` changes it")
+  })
+}
+
+test "either of two matching names that an earlier version saved can be withdrawn" with scenarios {
+  with_meet(() => {
+    before = scores("show")
+    add_first_mark_to_files("Ann\u{200b}")
+    expect scores("withdraw 3m Ann J1").stdout
+      == "saved\n" + heading + "Ann  no average yet  J2=6.00  J3=9.50\n"
+    expect scores("withdraw 3m Ann\u{200b} J1").stdout == "saved\n" + heading
+    expect scores("record 3m Ann J1 7").exit_code == 0
+    expect scores("show") == before
+  })
+}
+
 // Saves an 8 from J1 without going through the command, so that the name isn't checked or matched.
 fn add_first_mark_to_files(competitor: Str) {
   var log = read_file("meet/changes.jsonl") else panic("the meet has a log")

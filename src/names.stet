@@ -28,8 +28,24 @@ fn respell_slot(meet: Meet, typed: Slot) -> Slot {
 }
 
 fn spelling(known: [Text], typed: Str) -> Text {
-  key = unicode.name_key(typed)
-  known.first_where(name => unicode.name_key(name) == key) else unicode.trim(typed)
+  trimmed = unicode.trim(typed)
+
+  // An earlier version could save two names that now match, and each has to stay within reach.
+  if known.has(trimmed) { return trimmed }
+
+  typed_key = key(trimmed)
+  known.first_where(name => key(name) == typed_key) else trimmed
+}
+
+// Two names match if they have the same key. It ignores case, outer spaces and invisible
+// characters.
+fn key(name: Str) -> Text {
+  var shown = ""
+  for char in name.chars {
+    if not unicode.is_default_ignorable(char) { shown.push_char(char) }
+  }
+
+  unicode.name_key(shown)
 }
 
 expect spelling(["Ann", "Zoë"], " ZOE\u{308} ") == "Zoë"
