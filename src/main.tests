@@ -5,7 +5,7 @@ import server/scenarios {
   CommandResult, check_all_or_nothing, check_concurrent, power_loss, read_file, run_command,
   start_command, write_file,
 }
-import ./model { Model, Row, Step }
+import ./model { Complaint, Model, Row, Spelling, Spellings, Step }
 
 fn scores(arguments: Str) -> CommandResult { run_command("meet {arguments}") }
 
@@ -208,19 +208,56 @@ test "a change stays saved if nobody reads the answer" with scenarios {
   })
 }
 
-test "the commands agree with a simple model" (steps: List<Step>) with scenarios {
-  // One competitor starts with a full panel, so that even a short run has averages to move.
-  row = Row { event: false, competitor: false }
-  var opening: List<Step> = [:trim(false, 1, 1)]
-  for judge in 0..5 { opening.push(:record(row, judge, 16 - judge)) }
+// Keeps the lines, but not the spaces that line up their columns.
+fn unaligned(result: CommandResult) -> CommandResult {
+  lines = result.stdout.split('\n').map(line => line.words().list().join(" "))
+  CommandResult { ..result, stdout: lines.join("\n") }
+}
 
+fn check_against_model(steps: [(Step, Spellings)]) {
   scenarios.run(main, autostart: false, () => {
     var expected = Model {}
-    for step in opening + steps {
-      expect scores(step.arguments()).exit_code == if expected.follow(step) { 0 } else { 1 }
-      expect scores("show").stdout.words().list() == expected.shown().words().list()
+    for (step, spellings) in steps {
+      answer = (CommandResult {
+        stdout: expected.follow(step, spellings),
+      }) catch Complaint(complaint) {
+        refusal(complaint.message)
+      }
+
+      expect unaligned(scores(step.arguments(spellings))) == answer
+      expect unaligned(scores("show")) == CommandResult { stdout: expected.shown() }
     }
   })
+}
+
+const first_row = Row { event: false, competitor: false }
+
+test "the commands agree with a simple model" (steps: List<(Step, Spellings)>) with scenarios {
+  // One competitor starts with a full panel, so that even a short run has averages to move.
+  var opening: List<Step> = [:trim(false, 1, 1)]
+  for judge in 0..5 { opening.push(:record(first_row, judge, 16 - judge)) }
+
+  check_against_model(opening.map(step => (step, Spellings {})) + steps)
+}
+
+test "each command and refusal agrees with the model for every two spellings" with scenarios {
+  (first, second) = (each(Spelling.all), each(Spelling.all))
+  opening: List<Step> = [:trim(false, 0, 0), :record(first_row, 0, 12), :record(first_row, 1, 13)]
+  later: List<Step> = [
+    :record(first_row, 0, 14),
+    :record(first_row, 2, 12),
+    :record(Row { event: true, competitor: false }, 0, 12),
+    :correct(first_row, 1, 12),
+    :correct(Row { event: false, competitor: true }, 1, 12),
+    :trim(false, 1, 0),
+    :withdraw(first_row, 0),
+    :withdraw(first_row, 0),
+  ]
+  check_against_model(spelled(opening, first) + spelled(later, second))
+}
+
+fn spelled(steps: [Step], spelling: Spelling) -> List<(Step, Spellings)> {
+  steps.map(step => (step, Spellings { event: spelling, competitor: spelling, judge: spelling }))
 }
 
 // Each kind of command, as it would be run in `with_meet`.

@@ -12,73 +12,145 @@ pub type Step =
   | correct(row: Row, judge: Judge, half_points: HalfPoints)
   | withdraw(row: Row, judge: Judge)
 
-pub fn Step.arguments(self) -> Text {
+// How each of a step's names is typed.
+pub data Spellings {
+  event: Spelling = :lower,
+  competitor: Spelling = :lower,
+  judge: Spelling = :lower,
+}
+
+pub type Spelling = lower | upper | spaced | separate_accent | invisible_end
+
+// The name as it's saved, if this spelling comes first.
+fn Spelling.kept(self, name: Str) -> Text {
   match self {
-    :trim(event, lowest, highest) => "trim e{event} --lowest {lowest} --highest {highest}"
-    :record(row, judge, halves) => "record {row.words()} j{judge} {points(halves * 50)}"
-    :correct(row, judge, halves) => "correct {row.words()} j{judge} {points(halves * 50)}"
-    :withdraw(row, judge) => "withdraw {row.words()} j{judge}"
+    :lower | :spaced => "é{name}"
+    :upper => "É{name.upper_ascii()}"
+    :separate_accent => "e\u{301}{name}"
+    :invisible_end => "é{name}\u{200b}"
   }
 }
 
-fn Row.words(self) -> Text { "e{@event} c{@competitor}" }
+fn Spelling.typed(self, name: Str) -> Text {
+  if self is :spaced { "' {@kept(name)}\u{a0}'" } else { @kept(name) }
+}
+
+pub fn Step.arguments(self, spellings: Spellings) -> Text {
+  match self {
+    :trim(event, lowest, highest) =>
+      "trim {spellings.event.typed("e{event}")} --lowest {lowest} --highest {highest}"
+    :record(row, judge, halves) => "record {spellings.words(row, judge)} {points(halves * 50)}"
+    :correct(row, judge, halves) => "correct {spellings.words(row, judge)} {points(halves * 50)}"
+    :withdraw(row, judge) => "withdraw {spellings.words(row, judge)}"
+  }
+}
+
+fn Spellings.words(self, row: Row, judge: Int) -> Text {
+  [
+    @event.typed("e{row.event}"),
+    @competitor.typed("c{row.competitor}"),
+    @judge.typed("j{judge}"),
+  ].join(" ")
+}
+
 fn points(hundredths: Int) -> Text { "{hundredths / 100}.{(hundredths % 100).zero_pad(2)}" }
 
-// `rows` gives each judge's mark in hundredths.
-pub data Model { trims: Map<Bool, (Int, Int)> = Map(), rows: Map<Row, Map<Int, Int>> = Map() }
+// Everything is found by its number, so the model never has to match names.
+pub data Model { events: Map<Bool, ModelEvent> = Map(), rows: Map<Row, ModelRow> = Map() }
+pub data ModelEvent { name: Text, lowest: Int, highest: Int }
+pub data ModelRow { name: Text, marks: Map<Int, ModelMark> = Map() }
+pub data ModelMark { judge: Text, hundredths: Int }
 
-// Returns false if the step is refused.
-pub fn Model.follow(edit self, step: Step) -> Bool {
+// What a refused step complains of.
+pub data Complaint { message: Text }
+
+// Returns what the step prints, apart from its spacing.
+pub fn Model.follow(edit self, step: Step, spellings: Spellings) -> Text {
   match step {
-    :trim(event, lowest, highest) => @trims[event] = (lowest, highest)
+    :trim(event, lowest, highest) => {
+      name = @events.get(event)?.name else spellings.event.kept("e{event}")
+      @events[event] = ModelEvent { name, lowest, highest }
+      "saved\n" + @shown_event(event)
+    }
     :record(row, judge, halves) => {
-      if not @trims.has(row.event) { return false }
-      return @rows.get_or_insert(row, Map()).get_or_insert(judge, halves * 50) == halves * 50
+      @check_event(row.event, spellings)
+      first_row = ModelRow { name: spellings.competitor.kept("c{row.competitor}") }
+      first_mark = ModelMark { judge: spellings.judge.kept("j{judge}"), hundredths: halves * 50 }
+      _ = @rows.get_or_insert(row, first_row).marks.get_or_insert(judge, first_mark)
+
+      mark = @rows[row].marks[judge]
+      if mark.hundredths != halves * 50 {
+        fail Complaint {
+          message: "{mark.judge} already gave {@rows[row].name} {points(mark.hundredths)} "
+            + "in {@events[row.event].name}; `correct` changes it",
+        }
+      }
+
+      @receipt(row)
     }
     :correct(row, judge, halves) => {
-      if not @has_mark(row, judge) { return false }
-      @rows[row][judge] = halves * 50
+      @check_mark(row, judge, spellings)
+      @rows[row].marks[judge].hundredths = halves * 50
+      @receipt(row)
     }
     :withdraw(row, judge) => {
-      if not @has_mark(row, judge) { return false }
-      _ = @rows[row].swap_remove(judge)
-      @rows.retain((_, marks) => not marks.is_empty())
+      @check_mark(row, judge, spellings)
+      _ = @rows[row].marks.swap_remove(judge)
+      @rows.retain((_, kept) => not kept.marks.is_empty())
+      @receipt(row)
     }
   }
-
-  true
 }
 
-fn Model.has_mark(self, row: Row, judge: Int) -> Bool {
-  @rows.get(row) is some(marks) and marks.has(judge)
+fn Model.check_event(self, event: Bool, spellings: Spellings) {
+  if @events.has(event) { return }
+  name = spellings.event.kept("e{event}")
+  fail Complaint { message: "there's no event called {name}; `trim` opens one" }
 }
+
+fn Model.check_mark(self, row: Row, judge: Int, spellings: Spellings) {
+  @check_event(row.event, spellings)
+  if @rows.get(row) is some(found) and found.marks.has(judge) { return }
+  competitor = @rows.get(row)?.name else spellings.competitor.kept("c{row.competitor}")
+  judge_name = spellings.judge.kept("j{judge}")
+  fail Complaint { message: "{judge_name} hasn't marked {competitor} in {@events[row.event].name}" }
+}
+
+fn Model.receipt(self, row: Row) -> Text { "saved\n" + @heading(row.event) + @shown_row(row) }
 
 // What `show` prints, apart from its spacing.
-pub fn Model.shown(self) -> Text {
-  var text = ""
-  for event, (lowest, highest) in @trims {
-    text += "e{event} (drops {lowest} lowest, {highest} highest)\n"
-    for row, marks in @rows {
-      if row.event == event {
-        text += "c{row.competitor} {shown_marks(marks, lowest, highest)}\n"
-      }
-    }
-  }
+pub fn Model.shown(self) -> Text { @events.keys().map(event => @shown_event(event)).join("\n") }
 
-  text
+fn Model.shown_event(self, event: Bool) -> Text {
+  rows = @rows.keys().filter(row => row.event == event)
+  @heading(event) + rows.map(row => @shown_row(row)).join("")
 }
 
-fn shown_marks(marks: Map<Int, Int>, lowest: Int, highest: Int) -> Text {
+fn Model.heading(self, number: Bool) -> Text {
+  event = @events[number]
+  "{event.name} (drops {event.lowest} lowest, {event.highest} highest)\n"
+}
+
+fn Model.shown_row(self, row: Row) -> Text {
+  found = @rows.get(row) else return ""
+  event = @events[row.event]
+  "{found.name} {shown_marks(found.marks.values(), event.lowest, event.highest)}\n"
+}
+
+fn shown_marks(marks: [ModelMark], lowest: Int, highest: Int) -> Text {
   has_average = marks.size > lowest + highest
   var cells: List<Text> = List.filled(marks.size, ""), counted = List<Int>()
-  for judge, mark in marks {
-    below = marks.count((other, theirs) => theirs < mark or (theirs == mark and other < judge))
+  for mark in marks {
+    below = marks.count(
+      other => other.hundredths < mark.hundredths
+        or (other.hundredths == mark.hundredths and other.judge < mark.judge)
+    )
     above = marks.size - 1 - below
     if has_average and (below < lowest or above < highest) {
-      cells[below] = "(j{judge}={points(mark)})"
+      cells[below] = "({mark.judge}={points(mark.hundredths)})"
     } else {
-      cells[below] = "j{judge}={points(mark)}"
-      counted.push(mark)
+      cells[below] = "{mark.judge}={points(mark.hundredths)}"
+      counted.push(mark.hundredths)
     }
   }
 

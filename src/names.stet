@@ -15,16 +15,20 @@ pub fn respell(meet: Meet, change: Change) -> Change {
 pub fn respell_event(meet: Meet, typed: Str) -> Text { spelling(meet.events.keys(), typed) }
 
 fn respell_slot(meet: Meet, typed: Slot) -> Slot {
-  event_name = respell_event(meet, typed.event)
-  event = meet.events.get(event_name) else return typed
-  competitor = spelling(event.sheets.keys(), typed.competitor)
-  judges = if event.sheets.get(competitor) is some(sheet) {
-    sheet.marks.map(mark => mark.judge)
-  } else {
-    List<Text>()
-  }
+  event = respell_event(meet, typed.event)
+  competitor = spelling(competitors_in(meet, event), typed.competitor)
+  Slot { event, competitor, judge: spelling(judges_of(meet, event, competitor), typed.judge) }
+}
 
-  Slot { event: event_name, competitor, judge: spelling(judges, typed.judge) }
+fn competitors_in(meet: Meet, event_name: Str) -> List<Text> {
+  event = meet.events.get(event_name) else return []
+  event.sheets.keys()
+}
+
+fn judges_of(meet: Meet, event_name: Str, competitor: Str) -> List<Text> {
+  event = meet.events.get(event_name) else return []
+  sheet = event.sheets.get(competitor) else return []
+  sheet.marks.map(mark => mark.judge)
 }
 
 fn spelling(known: [Text], typed: Str) -> Text {
