@@ -11,8 +11,8 @@ import crc
 import io
 import json { Json }
 
-const log_name = "changes.jsonl"
-const head_name = "head.json"
+fn log_in(folder: Path) -> Path { "{folder}/changes.jsonl" }
+fn head_in(folder: Path) -> Path { "{folder}/head.json" }
 
 // This is found where one of the store's lines follows another, and nowhere else.
 const line_boundary = "\n\{\"change\":"
@@ -30,11 +30,28 @@ pub table JournalError | message: Str {
 }
 
 // One run's turn at changing the journal. Other writers wait until it's dropped.
-pub type Writer { folder: Path, lock: io.Lock, log: io.File, head: Head }
+pub type Writer {
+  folder: Path,
+  lock: io.Lock,
+  log: io.File,
+  head: Head,
+  pub readonly lines: ProofOnly<List<u8>>,  // those that are committed
+}
+  claim describes(@head, @lines)
+
+spec fn describes(head: Head, lines: [u8]) -> Bool {
+  head.size == lines.size and head.crc32 == crc.crc32_of(0, lines)
+}
 
 // Makes an empty journal, unless the folder has one. The head is made before the log, so that a log
 // without a head can only mean damage.
 pub fn create(folder: Path) {
+  claim before save_head(saved_in, head) {
+    saved_in == folder and describes(head, []) and read_head failed JournalError.no_journal
+  }
+
+  claim before read_head(_) { io.lock returned _ }
+
   io.make_folders(folder)
   _lock = io.lock("{folder}/")
   _ = read_head(folder) catch JournalError.no_journal {
@@ -45,6 +62,11 @@ pub fn create(folder: Path) {
 // Returns the committed lines. It needs no lock, since committed bytes never change.
 pub fn read(folder: Path) -> List<u8> {
   claim never uses files except [files.read]
+  claim if succeeds {
+    any read_log(from, head) returned log {
+      from == folder and result == log.0 and read_head(folder) returned head
+    }
+  }
 
   head = read_head(folder)
   (lines, leftover) = read_log(folder, head)
@@ -56,6 +78,17 @@ pub fn read(folder: Path) -> List<u8> {
 
 // Waits for the turn, recovers from any crash, and returns the committed lines too.
 pub fn open(folder: Path) -> (Writer, List<u8>) {
+  claim before read_head(_) { io.lock returned _ }
+  claim before read_log(from, head) { from == folder and last read_head(folder) returned head }
+  claim if succeeds {
+    last read_log returned log and result.1 == log.0 and result.0.lines == log.0
+  }
+
+  // Recovery never erases a committed byte, or a second line.
+  claim before io.File.resize(_, size) {
+    last read_log returned log and size == log.0.size and not has_second_line(log.1)
+  }
+
   lock = io.lock("{folder}/") catch io.Error { reason: :missing, .. } {
     fail JournalError.no_journal
   }
@@ -66,10 +99,10 @@ pub fn open(folder: Path) -> (Writer, List<u8>) {
 
   // Both steps of recovery are safe to repeat. Opening the log syncs the folder, which makes the
   // head durable if its writer was killed just after replacing it. Then any uncommitted end goes.
-  log = io.open_to_write("{folder}/{log_name}")
+  log = io.open_to_write(log_in(folder))
   if log.size() > head.size { log.resize(head.size) }
 
-  (Writer { folder, lock, log, head }, lines)
+  (Writer { folder, lock, log, head, lines: proof_only(lines) }, lines)
 }
 
 // The line is durable when this returns. After a failure it may or may not be committed, so this
@@ -84,18 +117,38 @@ pub fn Writer.append(take self, line: Str) {
   claim before io.File.sync(_) { last io.File.write_at returned _ }
   claim if succeeds { io.save returned _ }
 
+  // The new head has the size and the checksum of the earlier lines followed by this one.
+  claim before save_head(folder, head) {
+    folder == old @folder and describes(head, old @lines + line.bytes + ['\n'])
+  }
+
+  claim never uses io.save except [save_head]
+
   record = "{line}\n"
+  proof crc.crc32_of_concatenation(0, @lines, record.bytes)
   @log.write_at(@head.size, record)
   @log.sync()
   save_head(@folder, Head { size: @head.size + record.size, crc32: crc.crc32(@head.crc32, record) })
 }
 
-fn save_head(folder: Path, head: Head) { io.save("{folder}/{head_name}", json.encode(head) + "\n") }
+fn save_head(folder: Path, head: Head) {
+  claim before io.save(path, saved, is_durable) {
+    path == head_in(folder) and json.means_as_saved(saved, head) and is_durable
+  }
+
+  io.save(head_in(folder), json.encode(head) + "\n")
+}
 
 fn read_head(folder: Path) -> Head {
+  claim if succeeds {
+    last io.read(path, _) returned saved
+      and path == head_in(folder)
+      and json.means_as_saved(json.unmarked(saved), result)
+  }
+
   // Looking for the log first keeps a journal that's being created from seeming to be damaged.
-  has_log = io.exists("{folder}/{log_name}")
-  saved = io.read("{folder}/{head_name}") catch io.Error { reason: :missing, .. } {
+  has_log = io.exists(log_in(folder))
+  saved = io.read(head_in(folder)) catch io.Error { reason: :missing, .. } {
     fail if has_log { JournalError.missing_head } else { JournalError.no_journal }
   }
 
@@ -104,12 +157,14 @@ fn read_head(folder: Path) -> Head {
 
 // Returns the log's committed lines, and whatever comes after them.
 fn read_log(folder: Path, head: Head) -> (List<u8>, List<u8>) {
+  claim if succeeds { describes(head, result.0) }
   claim if succeeds {
-    result.0.size == head.size and crc.crc32(0, result.0) == head.crc32
+    (last io.read(path, _) returned log and path == log_in(folder) and log == result.0 + result.1)
+      or (io.read failed _ and result.0.is_empty() and result.1.is_empty())
   }
 
   // A new journal has no log yet.
-  var lines = io.read("{folder}/{log_name}") catch io.Error { reason: :missing, .. } { List<u8>() }
+  var lines = io.read(log_in(folder)) catch io.Error { reason: :missing, .. } { List<u8>() }
   if lines.size < head.size { fail JournalError.short_log }
   leftover = lines.split_off(head.size)
   if crc.crc32(0, lines) != head.crc32 { fail JournalError.wrong_checksum }
@@ -119,3 +174,11 @@ fn read_log(folder: Path, head: Head) -> (List<u8>, List<u8>) {
 // Counting line ends would mistake some crashes for damage. A power cut can leave garbage in a
 // line, or leave it on top of a longer one that recovery had cut off.
 fn has_second_line(leftover: [u8]) -> Bool { leftover.contains(line_boundary) }
+
+// A head never fits its lines once one of their bytes has been changed.
+pub proof fn changed_byte_is_noticed(head: Head, lines: [u8], at: Int, byte: u8) {
+  require describes(head, lines), 0 <= at < lines.size, byte != lines[at]
+  claim not describes(head, lines.with_item_at(at, byte))
+
+  crc.crc32_shows_change(0, lines, at, byte)
+}
