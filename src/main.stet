@@ -49,6 +49,11 @@ const exit_output_lost: u8 = 4
 fn run(folder: Path, command: Command) -> Text {
   claim if succeeds and command is not :show(_) { save returned _ }
   claim if command is :show(_) { save never called }
+  claim save.calls.size <= 1
+  claim before save(saved_in, change) { saved_in == folder and asks_for(command, change) }
+  claim before show(from, event) {
+    from == folder and command is :show(typed) and event == typed
+  }
 
   match command {
     :trim(event, options) =>
@@ -63,10 +68,31 @@ fn run(folder: Path, command: Command) -> Text {
   }
 }
 
+spec fn asks_for(command: Command, change: Change) -> Bool {
+  match change {
+    :trim(name, trim) => command is :trim(event, options)
+      and event == name
+      and options.lowest == trim.lowest
+      and options.highest == trim.highest
+    :record(slot, score) => command is :record(event, competitor, judge, mark)
+      and slot == Slot { event, competitor, judge }
+      and score == mark
+    :correct(slot, score) => command is :correct(event, competitor, judge, mark)
+      and slot == Slot { event, competitor, judge }
+      and score == mark
+    :withdraw(slot) => command is :withdraw(event, competitor, judge)
+      and slot == Slot { event, competitor, judge }
+  }
+}
+
 fn save(folder: Path, requested: Change) -> Text {
   claim if succeeds {
-    any store.commit(_, committed) returned _ { committed == requested }
+    any store.commit(saved_in, committed) returned _ {
+      saved_in == folder and committed == requested
+    }
   }
+
+  claim store.commit.calls.size <= 1
 
   store.Saved { change, meet } = store.commit(folder, requested)
   "saved\n" + match change {
@@ -101,6 +127,11 @@ fn complain(exit_code: u8, message: Str) -> u8 {
 fn main() -> u8 {
   // Nothing is acknowledged until it has been done.
   claim before io.write_stdout(_) { run returned _ }
+  claim before run(folder, command) {
+    last cli.read<Options> returned options
+      and folder == options.meet.path()
+      and command == options.command
+  }
 
   options = cli.read<Options>("scores") catch e { return cli.report(e) }
   meet = options.meet.text()

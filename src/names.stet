@@ -4,12 +4,35 @@ import unicode
 import ./meets { Change, Meet, Slot }
 
 pub fn respell(meet: Meet, change: Change) -> Change {
+  claim is_respelling(result, change)
+
   match change {
     :trim(event, trim) => :trim(respell_event(meet, event), trim)
     :record(slot, score) => :record(respell_slot(meet, slot), score)
     :correct(slot, score) => :correct(respell_slot(meet, slot), score)
     :withdraw(slot) => :withdraw(respell_slot(meet, slot))
   }
+}
+
+// It's the same kind of change, with the same mark or counts, and each name matches the typed one.
+pub spec fn is_respelling(change: Change, typed: Change) -> Bool {
+  match typed {
+    :trim(event, trim) => change is :trim(name, kept) and is_spelling(name, event) and kept == trim
+    :record(slot, score) => change is :record(at, kept) and is_same_slot(at, slot) and kept == score
+    :correct(slot, score) =>
+      change is :correct(at, kept) and is_same_slot(at, slot) and kept == score
+    :withdraw(slot) => change is :withdraw(at) and is_same_slot(at, slot)
+  }
+}
+
+spec fn is_same_slot(slot: Slot, typed: Slot) -> Bool {
+  is_spelling(slot.event, typed.event)
+    and is_spelling(slot.competitor, typed.competitor)
+    and is_spelling(slot.judge, typed.judge)
+}
+
+spec fn is_spelling(name: Str, typed: Str) -> Bool {
+  name == unicode.trim(typed) or key(name) == key(unicode.trim(typed))
 }
 
 pub fn respell_event(meet: Meet, typed: Str) -> Text { spelling(meet.events.keys(), typed) }
@@ -32,6 +55,12 @@ fn judges_of(meet: Meet, event_name: Str, competitor: Str) -> List<Text> {
 }
 
 fn spelling(known: [Text], typed: Str) -> Text {
+  claim is_spelling(result, typed)
+  claim known.has(result) or result == unicode.trim(typed)
+
+  // A new spelling never matches one that's there already.
+  claim known.has(result) or every name in known { key(name) != key(result) }
+
   trimmed = unicode.trim(typed)
 
   // An earlier version could save two names that now match, and each has to stay within reach.

@@ -38,6 +38,7 @@ pub data Saved { change: Change, meet: Meet }
 // The change is durable when this returns.
 pub fn commit(folder: Path, requested: Change) -> Saved {
   claim if succeeds { journal.Writer.append returned _ }
+  claim if succeeds { names.is_respelling(result.change, requested) }
   claim journal.Writer.append.calls.size <= 1
   claim before journal.Writer.append(_, line) {
     last names.respell(change: typed) returned respelled
