@@ -5,6 +5,7 @@ import ./meets { Change, Meet, Slot }
 
 pub fn respell(meet: Meet, change: Change) -> Change {
   claim is_respelling(result, change)
+  claim adds_no_second_spelling(meet, result)
 
   match change {
     :trim(event, trim) => :trim(respell_event(meet, event), trim)
@@ -35,20 +36,79 @@ spec fn is_spelling(name: Str, typed: Str) -> Bool {
   name == unicode.trim(typed) or key(name) == key(unicode.trim(typed))
 }
 
+// No two events have matching names, nor two competitors in an event, nor two of a competitor's
+// judges.
+pub spec fn has_distinct_names(meet: Meet) -> Bool {
+  (every a: Text, b: Text {
+    if meet.events.has(a) and meet.events.has(b) { not clash(a, b) }
+  })
+    and (every a: Slot, b: Slot {
+      if meet.score_at(a) is not none and meet.score_at(b) is not none { not slots_clash(a, b) }
+    })
+}
+
+// These are two spellings of one name.
+spec fn clash(a: Str, b: Str) -> Bool { a != b and key(a) == key(b) }
+
+spec fn slots_clash(a: Slot, b: Slot) -> Bool {
+  a.event == b.event
+    and (clash(a.competitor, b.competitor)
+      or (a.competitor == b.competitor and clash(a.judge, b.judge)))
+}
+
+pub spec fn adds_no_second_spelling(meet: Meet, change: Change) -> Bool {
+  if not has_distinct_names(meet) { return true }
+  match change {
+    :trim(name, _) => every other: Text {
+      if meet.events.has(other) { not clash(other, name) }
+    }
+    :record(slot, _) | :correct(slot, _) | :withdraw(slot) => every other: Slot {
+      if meet.score_at(other) is not none { not slots_clash(other, slot) }
+    }
+  }
+}
+
 pub fn respell_event(meet: Meet, typed: Str) -> Text { spelling(meet.events.keys(), typed) }
 
 fn respell_slot(meet: Meet, typed: Slot) -> Slot {
+  claim is_same_slot(result, typed)
+  claim if has_distinct_names(meet) {
+    every other: Slot {
+      if meet.score_at(other) is not none { not slots_clash(other, result) }
+    }
+  }
+
   event = respell_event(meet, typed.event)
   competitor = spelling(competitors_in(meet, event), typed.competitor)
   Slot { event, competitor, judge: spelling(judges_of(meet, event, competitor), typed.judge) }
 }
 
 fn competitors_in(meet: Meet, event_name: Str) -> List<Text> {
+  claim every slot: Slot {
+    if slot.event == event_name and meet.score_at(slot) is not none { result.has(slot.competitor) }
+  }
+
+  claim every name in result {
+    any slot: Slot {
+      slot.event == event_name and slot.competitor == name and meet.score_at(slot) is not none
+    }
+  }
+
   event = meet.events.get(event_name) else return []
+  prove every competitor, sheet in event.sheets {
+    meet.score_at(Slot { event: event_name, competitor, judge: sheet.marks[0].judge }) is not none
+  }
+
   event.sheets.keys()
 }
 
 fn judges_of(meet: Meet, event_name: Str, competitor: Str) -> List<Text> {
+  claim every slot: Slot {
+    if slot.event == event_name and slot.competitor == competitor {
+      result.has(slot.judge) == (meet.score_at(slot) is not none)
+    }
+  }
+
   event = meet.events.get(event_name) else return []
   sheet = event.sheets.get(competitor) else return []
   sheet.marks.map(mark => mark.judge)

@@ -39,6 +39,11 @@ pub data Saved { change: Change, meet: Meet }
 pub fn commit(folder: Path, requested: Change) -> Saved {
   claim if succeeds { journal.Writer.append returned _ }
   claim if succeeds { names.is_respelling(result.change, requested) }
+  claim if succeeds {
+    last replay returned loaded
+      and (not names.has_distinct_names(loaded) or names.has_distinct_names(result.meet))
+  }
+
   claim journal.Writer.append.calls.size <= 1
   claim before journal.Writer.append(_, line) {
     last names.respell(change: typed) returned respelled
@@ -61,6 +66,12 @@ pub fn commit(folder: Path, requested: Change) -> Saved {
 
 // Makes the change in memory, and returns the line that saves it.
 fn apply_and_encode(edit meet: Meet, change: Change) -> Text {
+  claim if succeeds
+      and names.has_distinct_names(old meet)
+      and names.adds_no_second_spelling(old meet, change) {
+    names.has_distinct_names(meet)
+  }
+
   claim if succeeds {
     json.spells(result, Entry { change, averages: averages_after(meet, change) })
   }
