@@ -48,6 +48,17 @@ pub fn Meet.apply(edit self, change: Change) {
     }
   }
 
+  claim every event: Text, competitor: Text {
+    change.affects(event, competitor)
+      or @sheet_of(event, competitor) == (old self).sheet_of(event, competitor)
+  }
+
+  claim if change is :trim(_, _) {
+    every event: Text, competitor: Text {
+      (@sheet_of(event, competitor) is none) == ((old self).sheet_of(event, competitor) is none)
+    }
+  }
+
   match change {
     :trim(name, trim) => @events.get_or_insert(name, Event { trim, sheets: Map() }).set_trim(trim)
     :record(slot, score) => {
@@ -94,6 +105,25 @@ fn Event.remove_score(edit self, competitor: Str, judge: Str) {
     @sheets.retain((name, _) => name != competitor)
   } else {
     @sheets[competitor] = rest
+  }
+}
+
+pub spec fn Meet.sheet_of(self, event: Str, competitor: Str) -> Sheet? {
+  (try @events.get(event)).sheets.get(competitor)
+}
+
+pub spec fn Change.event_name(self) -> Text {
+  match self {
+    :trim(event, _) => event
+    :record(slot, _) | :correct(slot, _) | :withdraw(slot) => slot.event
+  }
+}
+
+spec fn Change.affects(self, event: Str, competitor: Str) -> Bool {
+  match self {
+    :trim(named, _) => named == event
+    :record(slot, _) | :correct(slot, _) | :withdraw(slot) =>
+      slot.event == event and slot.competitor == competitor
   }
 }
 

@@ -23,7 +23,7 @@ spec fn is_rising(marks: [Mark]) -> Bool {
   }
 }
 
-spec fn is_trimmed_average(average: Score?, marks: [Mark], trim: Trim) -> Bool {
+pub spec fn is_trimmed_average(average: Score?, marks: [Mark], trim: Trim) -> Bool {
   if marks.size <= trim.lowest + trim.highest { return average is none }
   average is some(mean) and is_mean(mean, marks[trim.lowest..marks.size - trim.highest])
 }

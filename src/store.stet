@@ -76,6 +76,17 @@ fn apply_and_encode(edit meet: Meet, change: Change) -> Text {
     json.spells(result, Entry { change, averages: averages_after(meet, change) })
   }
 
+  // No average moves without being saved in this line.
+  claim if succeeds {
+    every event: Text, competitor: Text {
+      if meet.sheet_of(event, competitor)?.average
+          != (old meet).sheet_of(event, competitor)?.average {
+        event == change.event_name()
+          and averages_after(meet, change).any(stored => stored.competitor == competitor)
+      }
+    }
+  }
+
   meet.apply(change)
   json.encode(Entry { change, averages: averages_after(meet, change) })
 }
@@ -103,6 +114,25 @@ fn replay(lines: [u8]) -> Meet {
 
 // Returns each average that the change may have moved, from a meet in which it has been made.
 fn averages_after(meet: Meet, change: Change) -> List<Average> {
+  claim result.all_distinct(stored => stored.competitor)
+  claim every competitor: Text {
+    result.any(stored => stored.competitor == competitor) == match change {
+      :trim(event, _) => meet.sheet_of(event, competitor) is not none
+      :record(slot, _) | :correct(slot, _) | :withdraw(slot) => competitor == slot.competitor
+    }
+  }
+
+  claim every stored in result {
+    match meet.sheet_of(change.event_name(), stored.competitor) {
+      some(sheet) => sheets.is_trimmed_average(
+        stored.average,
+        sheet.marks,
+        meet.events[change.event_name()].trim,
+      )
+      none => stored.average is none
+    }
+  }
+
   match change {
     :trim(event, _) => meet.events[event].sheets.map((competitor, sheet) => Average {
       competitor,
