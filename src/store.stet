@@ -2,11 +2,13 @@
 //
 // Each line of the journal holds one change together with the averages that it led to, so the two
 // are saved together or not at all.
+part history
+
 import json { Json }
 import ./journal { JournalError }
-import ./meets { Change, Meet }
+import ./meets { Change, Meet, Slot }
 import ./names
-import ./sheets { Score }
+import ./sheets { Score, Trim }
 
 data Entry { change: Change, averages: List<Average> }
 Entry is Json { is_saved = true }
@@ -26,6 +28,9 @@ pub table InvalidReason | message: Str {
 
 pub fn load(folder: Path) -> Meet {
   claim never uses files except [files.read]
+  claim if succeeds {
+    last journal.read(folder) returned lines and records(lines, result)
+  }
 
   lines = journal.read(folder)
   if lines.is_empty() { fail JournalError.no_journal }  // Its first change was never committed.
@@ -93,23 +98,64 @@ fn apply_and_encode(edit meet: Meet, change: Change) -> Text {
 
 // Rebuilds the meet, and checks every stored average against the marks that it was stored with.
 fn replay(lines: [u8]) -> Meet {
+  claim if succeeds { records(lines, result) }
+  claim every made: Meet {
+    if records(lines, made) { succeeds and identical(result, made) }
+  }
+
   var meet = Meet(), line_number = 0, rest = lines
+  spec var done = List<Entry>()
+  spec parts = lines.parts('\n')
   while not rest.is_empty() {
+    invariant done.size < parts.size and rest.parts('\n') == parts[done.size..]
+    invariant every at, entry in done { is_line_of(parts[at], entry) }
+    invariant makes(done, meet)
+    invariant every history: History {
+      if is_log_of(lines, history.entries) { done.is_prefix_of(history.entries) }
+    }
+
     line_number += 1
     (line, some(after)) = rest.cut('\n') else fail InvalidEntry { line_number, reason: :unreadable }
     rest = after
+    prove line == parts[done.size]
 
-    entry = json.decode_saved<Entry>(line) catch _ {
-      fail InvalidEntry { line_number, reason: :unreadable }
+    entry = decode(line) else fail InvalidEntry { line_number, reason: :unreadable }
+    spec earlier = done
+    spec done = done + [entry]
+    prove done[..done.size - 1] == earlier
+    prove every history: History {
+      if is_log_of(lines, history.entries) { done.is_prefix_of(history.entries) }
     }
 
-    meet.apply(entry.change) catch _ { fail InvalidEntry { line_number, reason: :refused } }
-    if entry.averages != averages_after(meet, entry.change) {
-      fail InvalidEntry { line_number, reason: :wrong_averages }
+    prove every history: History {
+      if done.is_prefix_of(history.entries) and meet_after(history.entries) is not none {
+        meet_after(done) is not none
+      }
+    } by {
+      start_is_valid(history.entries, done)
+    }
+
+    follow(edit meet, entry) catch InvalidReason(reason) {
+      fail InvalidEntry { line_number, reason }
     }
   }
 
+  proof history_is_recorded(lines, History { entries: done }, meet)
   meet
+}
+
+fn decode(line: [u8]) -> Entry? {
+  claim if result is some(entry) { is_line_of(line, entry) }
+  claim every entry: Entry {
+    if is_line_of(line, entry) { result == entry }
+  }
+
+  json.decode_saved<Entry>(line) catch _ { return none }
+}
+
+fn follow(edit meet: Meet, entry: Entry) {
+  meet.apply(entry.change) catch _ { fail InvalidReason.refused }
+  if entry.averages != averages_after(meet, entry.change) { fail InvalidReason.wrong_averages }
 }
 
 // Returns each average that the change may have moved, from a meet in which it has been made.

@@ -1,0 +1,78 @@
+// What a log means, for the store's claims. None of this runs.
+part of store
+
+// Unlike a list in the code, this has no limit on its size.
+spec data History { entries: List<Entry> }
+
+// The lines hold some entries, whose changes make this meet when they're followed in order.
+spec fn records(lines: [u8], meet: Meet) -> Bool {
+  any history: History {
+    is_log_of(lines, history.entries) and makes(history.entries, meet)
+  }
+}
+
+spec fn makes(entries: [Entry], meet: Meet) -> Bool {
+  meet_after(entries) is some(made) and identical(made, meet)
+}
+
+proof fn history_is_recorded(lines: [u8], history: History, meet: Meet) {
+  require is_log_of(lines, history.entries), makes(history.entries, meet)
+  claim records(lines, meet)
+}
+
+// There's one whole line for each entry, and nothing else.
+spec fn is_log_of(lines: [u8], entries: [Entry]) -> Bool {
+  parts = lines.parts('\n')
+  parts.size == entries.size + 1
+    and parts[entries.size].is_empty()
+    and every at, entry in entries { is_line_of(parts[at], entry) }
+}
+
+spec fn is_line_of(line: [u8], entry: Entry) -> Bool {
+  opaque
+  is_utf8(json.unmarked(line)) and json.means_as_saved(json.unmarked(line), entry)
+}
+
+// This is none if an entry's change is refused, or its averages are wrong.
+spec fn meet_after(entries: [Entry]) -> Meet? {
+  last = entries.last() else return Meet()
+  followed(try meet_after(entries[..entries.size - 1]), last)
+}
+
+fn followed(take meet: Meet, entry: Entry) -> Meet? {
+  follow(edit meet, entry) catch _ { return none }
+  meet
+}
+
+// Each mark and each trim is what the last change to name it made it, so none is lost or invented.
+pub proof fn last_change_stands(entries: [Entry]) {
+  claim if meet_after(entries) is some(meet) {
+    (every slot: Slot { meet.score_at(slot) == latest_score(entries, slot) })
+      and every event: Text { meet.events.get(event)?.trim == latest_trim(entries, event) }
+  }
+
+  if not entries.is_empty() { last_change_stands(entries[..entries.size - 1]) }
+}
+
+spec fn latest_score(entries: [Entry], slot: Slot) -> Score? {
+  match (try entries.last()).change {
+    :record(named, score) | :correct(named, score) if named == slot => score
+    :withdraw(named) if named == slot => none
+    else => latest_score(entries[..entries.size - 1], slot)
+  }
+}
+
+spec fn latest_trim(entries: [Entry], event: Text) -> Trim? {
+  match (try entries.last()).change {
+    :trim(named, trim) if named == event => trim
+    else => latest_trim(entries[..entries.size - 1], event)
+  }
+}
+
+proof fn start_is_valid(entries: [Entry], start: [Entry]) {
+  claim if start.is_prefix_of(entries) and meet_after(entries) is not none {
+    meet_after(start) is not none
+  }
+
+  if start.size < entries.size { start_is_valid(entries[..entries.size - 1], start) }
+}
