@@ -76,3 +76,56 @@ proof fn start_is_valid(entries: [Entry], start: [Entry]) {
 
   if start.size < entries.size { start_is_valid(entries[..entries.size - 1], start) }
 }
+
+spec fn leads_to(before: Meet, entry: Entry, after: Meet) -> Bool {
+  followed(before, entry) is some(made) and identical(made, after)
+}
+
+proof fn one_more_line(lines: [u8], before: Meet, line: [u8], entry: Entry, after: Meet) {
+  require records(lines, before), leads_to(before, entry, after)
+  require json.spells(line, entry), not line.has('\n')
+  claim records(lines + line + ['\n'], after)
+
+  prove every history: History {
+    if is_log_of(lines, history.entries) and makes(history.entries, before) {
+      records(lines + line + ['\n'], after)
+    }
+  } by {
+    log_grows(lines, history.entries, line, entry)
+    prove (history.entries + [entry])[..history.entries.size] == history.entries
+    history_is_recorded(
+      lines + line + ['\n'],
+      History { entries: history.entries + [entry] },
+      after,
+    )
+  }
+}
+
+proof fn log_grows(lines: [u8], entries: [Entry], line: [u8], entry: Entry) {
+  require is_log_of(lines, entries), json.spells(line, entry), not line.has('\n')
+  claim is_log_of(lines + line + ['\n'], entries + [entry])
+
+  prove is_line_of(line, entry)
+
+  parts_grow(lines, line)
+}
+
+proof fn parts_grow(lines: [u8], line: [u8]) {
+  require lines.parts('\n').last() is some(end) and end.is_empty(), not line.has('\n')
+  claim (lines + line + ['\n']).parts('\n')
+    == lines.parts('\n')[..lines.parts('\n').size - 1] + [line, []]
+
+  if lines.cut('\n') is (first, some(rest)) {
+    parts_join(first, '\n', rest)
+    parts_grow(rest, line)
+    parts_join(first, '\n', rest + line + ['\n'])
+    prove lines + line + ['\n'] == first + ['\n'] + (rest + line + ['\n'])
+  } else {
+    parts_join(line, '\n', [])
+  }
+}
+
+// A new meet has no two names that match, and `commit` keeps it so.
+pub proof fn names_start_distinct(meet: Meet) {
+  claim if records([], meet) { names.has_distinct_names(meet) }
+}

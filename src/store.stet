@@ -49,6 +49,20 @@ pub fn commit(folder: Path, requested: Change) -> Saved {
       and (not names.has_distinct_names(loaded) or names.has_distinct_names(result.meet))
   }
 
+  // The meet that's returned is the one that the log held, with just this change made. It's also
+  // the one that the log holds with its new line.
+  claim if succeeds {
+    any journal.open(from) returned opened {
+      from == folder
+        and last replay returned loaded
+        and records(opened.1, loaded)
+        and leads_to(loaded, entry_for(result.meet, result.change), result.meet)
+        and last journal.Writer.append(_, line) returned _
+        and records(opened.1 + line.bytes + ['\n'], result.meet)
+    }
+  }
+
+  claim journal.open.calls.size <= 1
   claim journal.Writer.append.calls.size <= 1
   claim before journal.Writer.append(_, line) {
     last names.respell(change: typed) returned respelled
@@ -65,7 +79,10 @@ pub fn commit(folder: Path, requested: Change) -> Saved {
 
   var meet = replay(lines)
   change = names.respell(meet, requested)
-  writer.append(apply_and_encode(edit meet, change))
+  spec earlier = meet
+  new_line = apply_and_encode(edit meet, change)
+  writer.append(new_line)
+  proof one_more_line(lines, earlier, new_line.bytes, entry_for(meet, change), meet)
   Saved { change, meet }
 }
 
@@ -77,9 +94,9 @@ fn apply_and_encode(edit meet: Meet, change: Change) -> Text {
     names.has_distinct_names(meet)
   }
 
-  claim if succeeds {
-    json.spells(result, Entry { change, averages: averages_after(meet, change) })
-  }
+  claim if succeeds { json.spells(result, entry_for(meet, change)) }
+
+  claim if succeeds { leads_to(old meet, entry_for(meet, change), meet) }
 
   // No average moves without being saved in this line.
   claim if succeeds {
@@ -93,7 +110,7 @@ fn apply_and_encode(edit meet: Meet, change: Change) -> Text {
   }
 
   meet.apply(change)
-  json.encode(Entry { change, averages: averages_after(meet, change) })
+  json.encode(entry_for(meet, change))
 }
 
 // Rebuilds the meet, and checks every stored average against the marks that it was stored with.
@@ -156,6 +173,10 @@ fn decode(line: [u8]) -> Entry? {
 fn follow(edit meet: Meet, entry: Entry) {
   meet.apply(entry.change) catch _ { fail InvalidReason.refused }
   if entry.averages != averages_after(meet, entry.change) { fail InvalidReason.wrong_averages }
+}
+
+fn entry_for(meet: Meet, change: Change) -> Entry {
+  Entry { change, averages: averages_after(meet, change) }
 }
 
 // Returns each average that the change may have moved, from a meet in which it has been made.
