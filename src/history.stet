@@ -92,7 +92,8 @@ proof fn one_more_line(lines: [u8], before: Meet, line: [u8], entry: Entry, afte
     }
   } by {
     log_grows(lines, history.entries, line, entry)
-    prove (history.entries + [entry])[..history.entries.size] == history.entries
+
+    // The longer log's history is the earlier one with this entry added.
     history_is_recorded(
       lines + line + ['\n'],
       History { entries: history.entries + [entry] },
@@ -116,12 +117,8 @@ proof fn parts_grow(lines: [u8], line: [u8]) {
     == lines.parts('\n')[..lines.parts('\n').size - 1] + [line, []]
 
   if lines.cut('\n') is (first, some(rest)) {
-    parts_join(first, '\n', rest)
     parts_grow(rest, line)
     parts_join(first, '\n', rest + line + ['\n'])
-    prove lines + line + ['\n'] == first + ['\n'] + (rest + line + ['\n'])
-  } else {
-    parts_join(line, '\n', [])
   }
 }
 

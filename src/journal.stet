@@ -179,6 +179,4 @@ fn has_second_line(leftover: [u8]) -> Bool { leftover.contains(line_boundary) }
 pub proof fn changed_byte_is_noticed(head: Head, lines: [u8], at: Int, byte: u8) {
   require describes(head, lines), 0 <= at < lines.size, byte != lines[at]
   claim not describes(head, lines.with_item_at(at, byte))
-
-  crc.crc32_shows_change(0, lines, at, byte)
 }
