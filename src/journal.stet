@@ -68,6 +68,13 @@ pub fn read(folder: Path) -> List<u8> {
     }
   }
 
+  // A second line past the head is only let through if the head has changed meanwhile.
+  claim if succeeds {
+    after read_log(_, head) returned log {
+      not has_second_line(log.1) or any read_head(_) returned later { later != head }
+    }
+  }
+
   head = read_head(folder)
   (lines, leftover) = read_log(folder, head)
 
@@ -82,6 +89,10 @@ pub fn open(folder: Path) -> (Writer, List<u8>) {
   claim before read_log(from, head) { from == folder and last read_head(folder) returned head }
   claim if succeeds {
     last read_log returned log and result.1 == log.0 and result.0.lines == log.0
+  }
+
+  claim if succeeds {
+    result.0.folder == folder and result.0.log.name == log_in(folder).display()
   }
 
   // Recovery never erases a committed byte, or a second line.
