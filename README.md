@@ -40,7 +40,7 @@ does no harm. Several commands can run at once.
 A change is added to the log and synced, and is then committed by replacing the head atomically.
 So a crash leaves at most one change past the head's size: `show` ignores it, and the next change
 cuts it off. A second change there means that head.json is an old one. That's damage, as is anything
-wrong before the head's size, and every command then refuses to go on and leaves the files alone.
+wrong before the head's size, and every command then refuses to go on.
 
 To back up a meet, copy both files while no change is running, as `flock meet cp -r meet backup`
 does, and restore them together. A head that's just one change old looks like a crash, and loses
@@ -50,28 +50,47 @@ the CRC-32 of the log's whole lines.
 Each command reads the whole log, and checks every stored average against the marks. That took 3 ms
 for 2,000 marks, and 0.6 s and 230 MB for a million.
 
-In src/, sheets.stet has the averages, meets.stet the changes, journal.stet the files, and store.stet
-is the engine that joins them.
+In src/, sheets.stet has the averages, meets.stet the changes, names.stet the matching of names and
+journal.stet the files. store.stet is the engine that joins them, and history.stet says what a log
+means, for its claims.
 
 ## What's proved
+Each proof is about calls that end without a panic or running out of memory.
+
 - Every average in memory is the mean of the marks that remain once the event's numbers of lowest
   and highest are dropped, to the nearest hundredth. There's none exactly when no mark would remain.
   It's never outside the range of the marks that count.
 - A judge has at most one mark for a competitor in an event. Recording never replaces a mark with
   another, and correcting or withdrawing needs one to be there.
+- No change gives an event, a competitor in it or one of their judges a second spelling, if the meet
+  had none before. A new meet has none. Which spellings count as one name is only tested, and a log
+  from an earlier version isn't checked for them.
+- Once the command line has been parsed, the change that's saved has the kind, the mark and the counts
+  that were typed, and names that match the typed ones.
 - In memory, a change does just what it names and leaves every other mark and trim alone. A refused
   one changes nothing.
-- A change is written as one line, which reads back as that change with its averages, and goes just
-  past the committed ones. It's synced before the head is saved, and `saved` is printed after both.
+- A change is written as one line, which reads back as that change with its averages. Each of those
+  is the trimmed average of that competitor's marks, and every average that moved is among them.
+- The line goes just past the committed ones, and the new head has the size and the checksum of them
+  all. The line is synced before the head is saved, and `saved` is printed after both.
+- The meet that's loaded is the one that the committed lines make, in order, so each mark and trim is
+  as the last change to name it left it. With a change's line added, they always load, as the meet
+  that the change left. That the disk gives back what was written is only tested.
+- Recovery only cuts the log at the end of the committed lines, and never if it found a second change
+  past them. Finding that one is only tested.
+- Committed lines with one byte changed never match their head.
 - `show` writes no file.
 
 ## What's checked on every run
-The log's size and checksum, and that each stored average matches the marks.
+The log's size and checksum, that no second change lies past the head, that each change fits the ones
+before it, and that each stored average matches the marks. A typed name is checked for being blank.
 
 ## What's only tested
-- That this order of writes really survives a crash. A simulated disk tries kills, power cuts and
-  errors at each file operation, including those of recovery, and test/kill.py kills the real program.
-- That commands which run at once don't disturb each other, and that damage is reported.
-- Which averages go in a change's line, what goes in the head, rebuilding the meet from the log,
-  matching names, breaking ties and the printed table. Generated commands are compared with the model
-  in src/model.tests.
+- That this order of writes really survives a crash, and that what a crash leaves isn't taken for
+  damage. A simulated disk tries kills, power cuts and errors at each file operation, including those
+  of recovery, and test/kill.py kills the real program.
+- That commands which run at once don't disturb each other, and that damage and an old head are
+  reported.
+- Parsing the command line, which names match or are blank, breaking ties, and all that's printed.
+  Generated commands, in varied spellings, are run beside the model in src/model.tests. Each one's
+  exit code, output and refusal are compared with the model's, as is the table after it.
