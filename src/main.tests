@@ -156,6 +156,16 @@ test "either of two matching names that an earlier version saved can be withdraw
   })
 }
 
+test "withdrawing one of two matching marks again doesn't remove the other" with scenarios {
+  with_meet(() => {
+    before = scores("show")
+    add_first_mark_to_files("Ann\u{200b}")
+    expect scores("withdraw 3m Ann\u{200b} J1").exit_code == 0
+    expect scores("withdraw 3m Ann\u{200b} J1").exit_code == 1
+    expect scores("show") == before
+  })
+}
+
 // Saves an 8 from J1 without going through the command, so that the name isn't checked or matched.
 fn add_first_mark_to_files(competitor: Str) {
   var log = read_file("meet/changes.jsonl") else panic("the meet has a log")
