@@ -113,3 +113,54 @@ test "what two power cuts in a row leave is never taken for damage" {
   saved = commit("meet", :record(ann("e"), 8))
   expect load("meet") == saved.meet
 }
+
+// The first three match, and an earlier version could save a mark under each.
+table Name | text: Str {
+  plain    | "a"
+  upper    | "A"
+  padded   | "a\u{200b}"
+  other    | "b"
+}
+
+data Place { competitor: Name, judge: Name }
+
+fn Place.slot(self) -> Slot {
+  Slot { event: "3m", competitor: @competitor.text, judge: @judge.text }
+}
+
+// Saves a mark in each place, without matching its names to those that are there.
+fn commit_unmatched(places: [Place]) {
+  var meet = commit("meet", :trim("3m", Trim { lowest: 0, highest: 0 })).meet
+  for place in places {
+    (writer, _) = journal.open("meet")
+    writer.append(apply_and_encode(edit meet, :record(place.slot(), 7)))
+  }
+}
+
+test "a change that's made again does nothing more, whatever names the meet has" (
+  places: List<Place>,
+) {
+  commit_unmatched(places)
+  for competitor in Name.all {
+    for judge in Name.all {
+      slot = Place { competitor, judge }.slot()
+      for change in [Change.correct(slot, 8), Change.withdraw(slot), Change.record(slot, 9)] {
+        _ = commit("meet", change) catch meets.Refusal(_) {}
+        once = load("meet")
+        _ = commit("meet", change) catch meets.Refusal(_) {}
+        expect load("meet") == once
+      }
+    }
+  }
+}
+
+test "every mark can be withdrawn by its own spelling, whatever names the meet has" (
+  places: List<Place>,
+) {
+  commit_unmatched(places)
+  for place in Set.of(places) {
+    expect commit("meet", :withdraw(place.slot())).change == :withdraw(place.slot())
+  }
+
+  expect load("meet").events["3m"].sheets.is_empty()
+}
