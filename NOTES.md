@@ -34,4 +34,5 @@
   as U+200B, and keep their first spelling. They can't have control characters or be blank, which
   includes any that shows as nothing.
 - `withdraw` can still remove a mark that an earlier version saved under an invisible name, or under
-  one of two names that now match, if that name is typed exactly.
+  one of two names that now match, if that name is typed exactly. Once one of two such marks has
+  gone, no other spelling withdraws the second, so that running the command again can't.

@@ -117,6 +117,8 @@ fn explain(refusal: Refusal) -> Text {
     :no_mark(slot) => "{slot.judge} hasn't marked {slot.competitor} in {slot.event}"
     :already_marked(slot, score) =>
       "{slot.judge} already gave {slot.competitor} {score} in {slot.event}; `correct` changes it"
+    :twin_withdrawn(slot) => "a mark with matching names has already been withdrawn; to withdraw "
+      + "{slot.judge}'s for {slot.competitor} in {slot.event} too, copy its names from `show`"
   }
 }
 

@@ -161,7 +161,10 @@ test "withdrawing one of two matching marks again doesn't remove the other" with
     before = scores("show")
     add_first_mark_to_files("Ann\u{200b}")
     expect scores("withdraw 3m Ann\u{200b} J1").exit_code == 0
-    expect scores("withdraw 3m Ann\u{200b} J1").exit_code == 1
+    expect scores("withdraw 3m Ann\u{200b} J1") == refusal(
+      "a mark with matching names has already been withdrawn; "
+        + "to withdraw J1's for Ann in 3m too, copy its names from `show`"
+    )
     expect scores("show") == before
   })
 }

@@ -16,7 +16,11 @@ pub type Change =
   | correct(slot: Slot, score: Score)
   | withdraw(slot: Slot)  // This is for a mark that was entered in the wrong place.
 
-pub type Refusal = no_event(Text) | no_mark(Slot) | already_marked(slot: Slot, score: Score)
+pub type Refusal =
+  | no_event(Text)
+  | no_mark(Slot)
+  | already_marked(slot: Slot, score: Score)
+  | twin_withdrawn(Slot)  // This mark has to be named exactly, since its twin was withdrawn.
 
 pub fn Meet.new() -> Meet {
   claim result.events.is_empty()

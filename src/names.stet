@@ -130,6 +130,15 @@ fn spelling(known: [Text], typed: Str) -> Text {
   known.first_where(name => key(name) == typed_key) else trimmed
 }
 
+// Whether these are two places in one event whose names match. Only an earlier version could have
+// a mark in both at once.
+pub fn are_twins(a: Slot, b: Slot) -> Bool {
+  a != b
+    and a.event == b.event
+    and key(a.competitor) == key(b.competitor)
+    and key(a.judge) == key(b.judge)
+}
+
 // Two names match if they have the same key. It ignores case, outer spaces and invisible
 // characters.
 fn key(name: Str) -> Text {

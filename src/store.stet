@@ -6,7 +6,7 @@ part history
 
 import json { Json }
 import ./journal { JournalError }
-import ./meets { Change, Meet, Slot }
+import ./meets { Change, Meet, Refusal, Slot }
 import ./names
 import ./sheets { Score, Trim }
 
@@ -79,11 +79,33 @@ pub fn commit(folder: Path, requested: Change) -> Saved {
 
   var meet = replay(lines)
   change = names.respell(meet, requested)
+  if change is :withdraw(slot) and change != requested and has_outlived_twin(lines, slot) {
+    fail Refusal.twin_withdrawn(slot)
+  }
+
   spec earlier = meet
   new_line = apply_and_encode(edit meet, change)
   writer.append(new_line)
   proof one_more_line(lines, earlier, new_line.bytes, entry_for(meet, change), meet)
   Saved { change, meet }
+}
+
+// Whether the slot has a mark that was already there when its twin was withdrawn. That withdrawal's
+// names now match this mark, which it would take too if it were run again after a crash.
+fn has_outlived_twin(lines: [u8], slot: Slot) -> Bool {
+  var has_mark = false, has_outlived = false
+  for line in lines.split('\n') {
+    if line.is_empty() { continue }
+    entry = decode(line) else panic("the lines have been replayed")
+    match entry.change {
+      :record(named, _) if named == slot => has_mark = true
+      :withdraw(named) if named == slot => (has_mark, has_outlived) = (false, false)
+      :withdraw(named) if has_mark and names.are_twins(named, slot) => has_outlived = true
+      else => {}
+    }
+  }
+
+  has_outlived
 }
 
 // Makes the change in memory, and returns the line that saves it.

@@ -164,3 +164,18 @@ test "every mark can be withdrawn by its own spelling, whatever names the meet h
 
   expect load("meet").events["3m"].sheets.is_empty()
 }
+
+test "a mark that never stood beside its twin can be withdrawn by any spelling" {
+  commit_unmatched([
+    Place { competitor: :plain, judge: :plain },
+    Place { competitor: :upper, judge: :upper },
+  ])
+  for name in [Name.plain, Name.upper] {
+    _ = commit("meet", :withdraw(Place { competitor: name, judge: name }.slot()))
+  }
+
+  entered = Place { competitor: each(Name.plain, Name.upper, Name.padded), judge: :upper }.slot()
+  _ = commit("meet", :record(entered, 7))
+  typed = Place { competitor: :padded, judge: :plain }.slot()
+  expect commit("meet", :withdraw(typed)).change == :withdraw(entered)
+}
