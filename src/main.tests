@@ -144,6 +144,15 @@ test "an invisible character can't give a judge a second mark" with scenarios {
   })
 }
 
+test "a blank that isn't a plain space can't give a judge a second mark" with scenarios {
+  judge = each("Jo\u{a0}Li", "Jo Li\u{2800}", "Jo Li\u{fff9}")
+  with_meet(() => {
+    expect scores("record 3m Ann 'Jo Li' 7").exit_code == 0
+    expect scores("record 3m Ann '{judge}' 8")
+      == refusal("Jo Li already gave Ann 7.00 in 3m; `correct` changes it")
+  })
+}
+
 test "either of two matching names that an earlier version saved can be withdrawn" with scenarios {
   with_meet(() => {
     before = scores("show")
