@@ -31,8 +31,8 @@
 - A competitor is listed from their first mark until their last is withdrawn. Events and competitors
   are shown in the order that they were entered.
 - Names match whatever their case, the spaces around them and any invisible characters in them, such
-  as U+200B, and keep their first spelling. They can't have control characters or be blank, which
-  includes any that shows as nothing.
+  as U+200B, and keep their first spelling. Any kind of space, such as a no-break one, matches a plain
+  one. Names can't have control characters or be blank, which includes any that shows as nothing.
 - `withdraw` can still remove a mark that an earlier version saved under an invisible name, or under
   one of two names that now match, if that name is typed exactly. Once one of two such marks has
   gone, no other spelling withdraws the second, so that running the command again can't.

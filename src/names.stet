@@ -139,12 +139,13 @@ pub fn are_twins(a: Slot, b: Slot) -> Bool {
     and key(a.judge) == key(b.judge)
 }
 
-// Two names match if they have the same key. It ignores case, outer spaces and invisible
-// characters.
+// Two names match if they have the same key. It ignores case, outer spaces, invisible
+// characters and what kind of space each gap is.
 fn key(name: Str) -> Text {
   var shown = ""
   for char in name.chars {
-    if not unicode.is_default_ignorable(char) { shown.push_char(char) }
+    if unicode.is_default_ignorable(char) or unicode.category(char) is :format { continue }
+    shown.push_char(if is_gap(char) { ' ' } else { char })
   }
 
   unicode.name_key(shown)
@@ -156,11 +157,10 @@ expect spelling(["Ann", "Zoë"], " Zoe ") == "Zoe"
 // Whether the name puts anything on the screen.
 pub fn is_visible(name: Str) -> Bool { name.chars.any(char => not is_blank(char)) }
 
+fn is_blank(char: Char) -> Bool {
+  is_gap(char) or unicode.is_default_ignorable(char) or unicode.char_width(char) == 0
+}
+
 const empty_braille_cell: Char = '\u{2800}'
 
-fn is_blank(char: Char) -> Bool {
-  char.is_space()
-    or unicode.is_default_ignorable(char)
-    or unicode.char_width(char) == 0
-    or char == empty_braille_cell
-}
+fn is_gap(char: Char) -> Bool { char.is_space() or char == empty_braille_cell }
