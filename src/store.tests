@@ -114,6 +114,28 @@ test "what two power cuts in a row leave is never taken for damage" {
   expect load("meet") == saved.meet
 }
 
+test "a change that stops partway, and a power cut in the next, lose nothing that was saved" {
+  set_time_limit(120s)
+  _ = commit_two_marks()
+
+  // This line runs into a new block of the disk, which a failed sync can leave as zeros.
+  Fs.failing_changes = [each(0..10)]
+  _ = commit("meet", :record(ann("c".repeat(5000)), 9)) catch io.Error(_) {}
+  Fs.failing_changes = []
+
+  Disk.power_loss_after = each(0..10)
+  var is_acknowledged = true
+  _ = commit("meet", :record(ann("d".repeat(5000)), 8)) catch io.Error(_) {
+    is_acknowledged = false
+  }
+
+  Disk.restart(each(0..10))
+
+  meet = load("meet")
+  expect meet.score_at(ann("b")) == 7.5
+  expect meet.score_at(ann("d".repeat(5000))) == 8 or not is_acknowledged
+}
+
 // The first three match, and an earlier version could save a mark under each.
 table Name | text: Str {
   plain    | "a"
