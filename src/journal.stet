@@ -13,6 +13,7 @@ import json { Json }
 
 fn log_in(folder: Path) -> Path { "{folder}/changes.jsonl" }
 fn head_in(folder: Path) -> Path { "{folder}/head.json" }
+fn lock_in(folder: Path) -> Path { "{folder}/" }  // the folder itself
 
 // This is found where one of the store's lines follows another, and nowhere else.
 const line_boundary = "\n\{\"change\":"
@@ -43,6 +44,11 @@ spec fn describes(head: Head, lines: [u8]) -> Bool {
   head.size == lines.size and head.crc32 == crc.crc32_of(0, lines)
 }
 
+// The folder's lock has been taken, and not as one that others can share.
+spec fn has_turn(folder: Path) -> Bool {
+  any io.lock(locked, _, is_shared) returned _ { locked == lock_in(folder) and not is_shared }
+}
+
 // Makes an empty journal, unless the folder has one. The head is made before the log, so that a log
 // without a head can only mean damage.
 pub fn create(folder: Path) {
@@ -50,10 +56,12 @@ pub fn create(folder: Path) {
     saved_in == folder and describes(head, []) and read_head failed JournalError.no_journal
   }
 
-  claim before read_head(_) { io.lock returned _ }
+  claim before read_head(_) { has_turn(folder) }
+  claim before io.make_folders(made, is_durable) { made == folder and is_durable }
+  claim never uses files except [files.read, io.make_folders, io.lock, save_head]
 
   io.make_folders(folder)
-  _lock = io.lock("{folder}/")
+  _lock = io.lock(lock_in(folder))
   _ = read_head(folder) catch JournalError.no_journal {
     return save_head(folder, Head { size: 0, crc32: 0 })
   }
@@ -85,7 +93,7 @@ pub fn read(folder: Path) -> List<u8> {
 
 // Waits for the turn, recovers from any crash, and returns the committed lines too.
 pub fn open(folder: Path) -> (Writer, List<u8>) {
-  claim before read_head(_) { io.lock returned _ }
+  claim before read_head(_) { has_turn(folder) }
   claim before read_log(from, head) { from == folder and last read_head(folder) returned head }
   claim if succeeds {
     last read_log returned log and result.1 == log.0 and result.0.lines == log.0
@@ -95,12 +103,26 @@ pub fn open(folder: Path) -> (Writer, List<u8>) {
     result.0.folder == folder and result.0.log.name == log_in(folder).display()
   }
 
+  // The folder is synced before the writer can add a line.
+  claim if succeeds {
+    any io.open_to_write(path, may_create, is_durable) returned _ {
+      path == log_in(folder) and may_create and is_durable
+    }
+  }
+
   // Recovery never erases a committed byte, or a second line.
+  claim never uses files except [
+    files.read,
+    io.lock,
+    io.open_to_write,
+    io.File.size,
+    io.File.resize,
+  ]
   claim before io.File.resize(_, size) {
     last read_log returned log and size == log.0.size and not has_second_line(log.1)
   }
 
-  lock = io.lock("{folder}/") catch io.Error { reason: :missing, .. } {
+  lock = io.lock(lock_in(folder)) catch io.Error { reason: :missing, .. } {
     fail JournalError.no_journal
   }
 
@@ -121,11 +143,14 @@ pub fn open(folder: Path) -> (Writer, List<u8>) {
 pub fn Writer.append(take self, line: Str) {
   require not line.has('\n')
   claim before io.save(_, _, _) { last io.File.sync returned _ }
-  claim before io.File.write_at(_, at, written) {
-    at == old @head.size and written == "{line}\n".bytes
+  claim before io.File.write_at(file, at, written) {
+    file.name == old @log.name and at == old @head.size and written == "{line}\n".bytes
   }
 
-  claim before io.File.sync(_) { last io.File.write_at returned _ }
+  claim before io.File.sync(file) {
+    file.name == old @log.name and last io.File.write_at returned _
+  }
+
   claim if succeeds { io.save returned _ }
 
   // The new head has the size and the checksum of the earlier lines followed by this one.
@@ -133,7 +158,7 @@ pub fn Writer.append(take self, line: Str) {
     folder == old @folder and describes(head, old @lines + line.bytes + ['\n'])
   }
 
-  claim never uses io.save except [save_head]
+  claim never uses files except [io.File.write_at, io.File.sync, save_head]
 
   record = "{line}\n"
   proof crc.crc32_of_concatenation(0, @lines, record.bytes)
@@ -143,6 +168,7 @@ pub fn Writer.append(take self, line: Str) {
 }
 
 fn save_head(folder: Path, head: Head) {
+  claim never uses files except [io.save]
   claim before io.save(path, saved, is_durable) {
     path == head_in(folder) and json.means_as_saved(saved, head) and is_durable
   }
@@ -171,7 +197,9 @@ fn read_log(folder: Path, head: Head) -> (List<u8>, List<u8>) {
   claim if succeeds { describes(head, result.0) }
   claim if succeeds {
     (last io.read(path, _) returned log and path == log_in(folder) and log == result.0 + result.1)
-      or (io.read failed _ and result.0.is_empty() and result.1.is_empty())
+      or (io.read failed io.Error { reason: :missing, .. }
+        and result.0.is_empty()
+        and result.1.is_empty())
   }
 
   // A new journal has no log yet.

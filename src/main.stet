@@ -129,6 +129,7 @@ fn complain(exit_code: u8, message: Str) -> u8 {
 fn main() -> u8 {
   // Nothing is acknowledged until it has been done.
   claim before io.write_stdout(_) { run returned _ }
+  claim never uses Stdout except [io.write_stdout, cli.read, cli.report]
   claim before run(folder, command) {
     last cli.read<Options> returned options
       and folder == options.meet.path()
