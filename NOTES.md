@@ -10,7 +10,12 @@
   so no. A meet with rounds can make each round an event.
 - **Should a whole line past the head be kept?** A head.json that's put back from just one change ago
   leaves the same files as a crash before that change was committed. It's taken as a crash, so rule 7
-  misses this case. Keeping the line would cover it, but would also save changes that had failed.
+  misses this case: `show` leaves that change out, and the next change erases it, even a refused one.
+  No crash does this, only restoring one file without the other. Keeping the line would cover it, but
+  would also save changes that had failed, and each line would need a checksum of its own.
+- **Should an event have a list of its judges?** The spec has none, so any name that doesn't match is a
+  new judge, whose mark counts. That includes a typo, a doubled space, a look-alike letter from another
+  script, and Turkish capitals, as in IŞIK for Işık. With a list, those could be refused.
 
 ## Rules that must always hold
 1. Once I've been told that a change is saved, it's there after any crash, even one during recovery.

@@ -23,7 +23,7 @@ parentheses:
     Bo   no average yet  J1=8.00
 
 A change prints `saved` once it's on the disk. If you didn't see that, run the command again, which
-does no harm. Several commands can run at once.
+does no harm: a `withdraw` that had been saved is then refused. Several commands can run at once.
 
 | Exit code | Meaning |
 |-|-|
@@ -77,7 +77,10 @@ Each proof is about calls that end without a panic or running out of memory.
   as the last change to name it left it. With a change's line added, they always load, as the meet
   that the change left. That the disk gives back what was written is only tested.
 - Recovery only cuts the log at the end of the committed lines, and never if it found a second change
-  past them. Finding that one is only tested.
+  past them. Finding that one is only tested. It removes and rewrites nothing else, and syncs the
+  folder before a line is added.
+- A change takes the folder's lock, for itself alone, before it reads the head. That it keeps the lock
+  to the end is only tested.
 - Committed lines with one byte changed never match their head.
 - `show` writes no file.
 
@@ -91,6 +94,7 @@ before it, and that each stored average matches the marks. A typed name is check
   of recovery, and test/kill.py kills the real program.
 - That commands which run at once don't disturb each other, and that damage and an old head are
   reported.
+- That a valid command is accepted, and that one which is run again does nothing more.
 - Parsing the command line, which names match or are blank, breaking ties, and all that's printed.
   Generated commands, in varied spellings, are run beside the model in src/model.tests. Each one's
   exit code, output and refusal are compared with the model's, as is the table after it.
