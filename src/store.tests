@@ -176,6 +176,17 @@ test "a change that's made again does nothing more, whatever names the meet has"
   }
 }
 
+test "a correction that's made again doesn't move on to a second judge whose name matches" {
+  commit_unmatched([
+    Place { competitor: :plain, judge: :upper },
+    Place { competitor: :plain, judge: :plain },
+  ])
+  change = Change.correct(Place { competitor: :plain, judge: :padded }.slot(), 8)
+  for _ in 0..2 {
+    expect commit("meet", change).meet.events["3m"].sheets["a"].average == 7.5
+  }
+}
+
 test "every mark can be withdrawn by its own spelling, whatever names the meet has" (
   places: List<Place>,
 ) {
