@@ -111,7 +111,9 @@ fn judges_of(meet: Meet, event_name: Str, competitor: Str) -> List<Text> {
 
   event = meet.events.get(event_name) else return []
   sheet = event.sheets.get(competitor) else return []
-  sheet.marks.map(mark => mark.judge)
+
+  // The marks' own order moves with a correction, and which name matches first mustn't.
+  sheet.marks.map(mark => mark.judge).sorted()
 }
 
 fn spelling(known: [Text], typed: Str) -> Text {
