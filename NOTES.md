@@ -1,21 +1,7 @@
 # Notes
 
 ## Open questions about the spec
-- **Which marks are valid?** Diving uses 0 to 10 in half points, but the spec gives no scale. So any
-  number from 0 up with at most two decimal places is accepted, and a slip such as 75 for 7.5 has to
-  be corrected by the scorekeeper.
-- **Is "how many go from each end" one number or two?** It's taken as two, which may be equal. They
-  are chosen for each event, and can be changed after marks have been entered.
-- **Does a competitor have several dives in an event?** The spec speaks of one mark from each judge,
-  so no. A meet with rounds can make each round an event.
-- **Should a whole line past the head be kept?** A head.json that's put back from just one change ago
-  leaves the same files as a crash before that change was committed. It's taken as a crash, so rule 7
-  misses this case: `show` leaves that change out, and the next change erases it, even a refused one.
-  No crash does this, only restoring one file without the other. Keeping the line would cover it, but
-  would also save changes that had failed, and each line would need a checksum of its own.
-- **Should an event have a list of its judges?** The spec has none, so any name that doesn't match is a
-  new judge, whose mark counts. That includes a typo, a doubled space, a look-alike letter from another
-  script, and Turkish capitals, as in IŞIK for Işık. With a list, those could be refused.
+None.
 
 ## Rules that must always hold
 1. Once I've been told that a change is saved, it's there after any crash, even one during recovery.
@@ -25,8 +11,18 @@
 5. A judge has one mark for a competitor in an event, and only a correction changes it.
 6. A change touches no mark but the one that I named, and a refused change touches nothing.
 7. If the files are damaged I'm told so. I'm never shown wrong or missing marks as if all were well.
+   The one exception is a head.json that's exactly one change old, which is taken for a crash, since
+   the files can't tell the two apart.
+8. In an event with a panel, every mark is from a judge on that panel, after any commands and any
+   crash.
+9. Setting a panel changes no mark and no average.
+10. A meet that an earlier version saved opens with the same marks and averages.
 
 ## Other rules
+- A mark that's typed runs from 0 to 10. A higher one that's already saved shows and counts until
+  it's corrected or withdrawn.
+- The two ends have separate counts. They're chosen for each event, and can be changed at any time.
+- For now, a competitor has one dive in an event. A meet with rounds can make each round an event.
 - Averages are rounded to two decimal places, and halves go up. A mark with more places is refused.
 - Tied marks are ranked by the judge's name, byte by byte. So the first name is dropped at the low
   end and the last at the high end, whatever order they were entered in.
@@ -41,3 +37,11 @@
 - `withdraw` can still remove a mark that an earlier version saved under an invisible name, or under
   one of two names that now match, if that name is typed exactly. Once one of two such marks has
   gone, no other spelling withdraws the second, so that running the command again can't.
+- A panel replaces any earlier one, in the order and spelling typed, less outer spaces. `trim` keeps it.
+  It needs at least one judge, each with a name that `record` would take, and no two that match.
+- A panel that leaves out a judge who has a mark in the event is refused. With a panel, `record`
+  refuses any other judge. An event without one takes any judge.
+- Names match the panel's as they match elsewhere. A new mark takes the panel's spelling, and earlier
+  marks keep theirs.
+- The heading lists the panel, and each row ends with a cell such as `J3=?` for each of its judges
+  whose mark isn't in.
