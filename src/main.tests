@@ -153,6 +153,14 @@ test "a blank that isn't a plain space can't give a judge a second mark" with sc
   })
 }
 
+test "a doubled space doesn't split a competitor over two rows" with scenarios {
+  with_meet(() => {
+    expect scores("record 3m 'Bo Li' J1 7").exit_code == 0
+    expect scores("record 3m 'Bo  Li' J2 8").stdout
+      == "saved\n" + heading + "Bo Li  no average yet  J1=7.00  J2=8.00\n"
+  })
+}
+
 test "either of two matching names that an earlier version saved can be withdrawn" with scenarios {
   with_meet(() => {
     before = scores("show")
