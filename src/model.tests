@@ -19,20 +19,21 @@ pub data Spellings {
   judge: Spelling = :lower,
 }
 
-pub type Spelling = lower | upper | spaced | separate_accent | invisible_end
+pub type Spelling = lower | upper | spaced | separate_accent | invisible_end | doubled_space
 
 // The name as it's saved, if this spelling comes first.
 fn Spelling.kept(self, name: Str) -> Text {
   match self {
-    :lower | :spaced => "é{name}"
-    :upper => "É{name.upper_ascii()}"
-    :separate_accent => "e\u{301}{name}"
-    :invisible_end => "é{name}\u{200b}"
+    :lower | :spaced => "é {name}"
+    :upper => "É {name.upper_ascii()}"
+    :separate_accent => "e\u{301} {name}"
+    :invisible_end => "é {name}\u{200b}"
+    :doubled_space => "é\u{a0} {name}"
   }
 }
 
 fn Spelling.typed(self, name: Str) -> Text {
-  if self is :spaced { "' {@kept(name)}\u{a0}'" } else { @kept(name) }
+  if self is :spaced { "' {@kept(name)}\u{a0}'" } else { "'{@kept(name)}'" }
 }
 
 pub fn Step.arguments(self, spellings: Spellings) -> Text {

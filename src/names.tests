@@ -35,3 +35,39 @@ test "every kind of space is a gap between words" {
     }
   })
 }
+
+table Word | text: Str {
+  jo       | "Jo"
+  li       | "Li"
+  joined   | "JoLi"
+}
+
+table Space | text: Str {
+  plain     | " "
+  no_break  | "\u{a0}"
+  wide      | "\u{3000}"
+  braille   | "\u{2800}"
+}
+
+// Blanks of which at least one is a space. Each of the others is one too, or else is invisible.
+data Gap { before: List<Space?>, space: Space, after: List<Space?> }
+
+fn Gap.text(self) -> Text {
+  (@before + [some(@space)] + @after).map(blank => blank?.text else "\u{200b}").join("")
+}
+
+fn name_of(start: Gap?, words: [(Word, Gap)]) -> Text {
+  (start?.text() else "") + words.map(((word, gap)) => word.text + gap.text()).join("")
+}
+
+test "a name is its words, whatever blanks are around and between them" (
+  start: Gap?,
+  words: List<(Word, Gap)>,
+  others: List<Word>,
+) {
+  name = name_of(start, words)
+  own = words.map(((word, _)) => word)
+  for plain in [own, others] {
+    expect is_same_name(plain.map(word => word.text).join(" "), name) == (plain == own)
+  }
+}
