@@ -32,8 +32,11 @@ None.
 - A competitor is listed from their first mark until their last is withdrawn. Events and competitors
   are shown in the order that they were entered.
 - Names match whatever their case, the spaces around them and any invisible characters in them, such
-  as U+200B, and keep their first spelling. Any kind of space, such as a no-break one, matches a plain
-  one. Names can't have control characters or be blank, which includes any that shows as nothing.
+  as U+200B, and keep their first spelling. A run of spaces of any kind, such as no-break ones,
+  matches one plain space. Names can't have control characters or be blank, which includes any that
+  shows as nothing.
+- Two names that an earlier version saved, and that now match, stay apart. Each is reached by its
+  exact spelling.
 - `withdraw` can still remove a mark that an earlier version saved under an invisible name, or under
   one of two names that now match, if that name is typed exactly. Once one of two such marks has
   gone, no other spelling withdraws the second, so that running the command again can't.

@@ -161,6 +161,17 @@ test "a doubled space doesn't split a competitor over two rows" with scenarios {
   })
 }
 
+test "a competitor whom an earlier version split by a doubled space keeps both rows"
+    with scenarios {
+  with_meet(() => {
+    for competitor in ["Bo Li", "Bo  Li"] { add_first_mark_to_files(competitor) }
+    expect scores("record 3m 'Bo Li' J2 6").exit_code == 0
+    expect scores("correct 3m 'Bo  Li' J1 5").exit_code == 0
+    expect scores("show").stdout.lines()[2..]
+      == ["Bo Li   no average yet  J2=6.00    J1=8.00", "Bo  Li  no average yet  J1=5.00"]
+  })
+}
+
 test "either of two matching names that an earlier version saved can be withdrawn" with scenarios {
   with_meet(() => {
     before = scores("show")

@@ -142,11 +142,12 @@ pub fn are_twins(a: Slot, b: Slot) -> Bool {
 }
 
 // Two names match if they have the same key. It ignores case, outer spaces, invisible
-// characters and what kind of space each gap is.
+// characters, and how many spaces of what kind make each gap.
 fn key(name: Str) -> Text {
   var shown = ""
   for char in name.chars {
     if unicode.is_default_ignorable(char) or unicode.category(char) is :format { continue }
+    if is_gap(char) and shown.ends_with(" ") { continue }
     shown.push_char(if is_gap(char) { ' ' } else { char })
   }
 
