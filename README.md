@@ -22,6 +22,8 @@ parentheses:
     Ann            6.00  (J1=5.00)  J2=6.00  (J3=9.50)
     Bo   no average yet  J1=8.00
 
+Marks run from 0 to 10, with at most two decimal places.
+
 A change prints `saved` once it's on the disk. If you didn't see that, run the command again, which
 does no harm: a `withdraw` that had been saved is then refused. Several commands can run at once.
 

@@ -21,8 +21,8 @@ Options is cli.Cli { meet as "MEET", command as "COMMAND" }
 
 type Command =
   | trim(event: Name, TrimOptions)  // open an event, or change how many marks it drops
-  | record(event: Name, competitor: Name, judge: Name, mark: Score)  // enter a judge's mark
-  | correct(event: Name, competitor: Name, judge: Name, mark: Score)  // replace a mark
+  | record(event: Name, competitor: Name, judge: Name, mark: TypedScore)  // enter a judge's mark
+  | correct(event: Name, competitor: Name, judge: Name, mark: TypedScore)  // replace a mark
   | withdraw(event: SavedName, competitor: SavedName, judge: SavedName)  // remove a mark
   | show(event: Name?)  // print the averages, with dropped marks in parentheses
 
@@ -30,6 +30,9 @@ data TrimOptions {
   lowest: Count,   // drop the N lowest marks
   highest: Count,  // drop the N highest marks
 }
+
+// Higher marks were once accepted, and one that was saved still has to load and count.
+type TypedScore = Score where it <= 10
 
 type Name = Text
   where is_name(it) and names.is_visible(it), "can't be blank or have control characters"
@@ -51,6 +54,10 @@ fn run(folder: Path, command: Command) -> Text {
   claim if command is :show(_) { save never called }
   claim save.calls.size <= 1
   claim before save(saved_in, change) { saved_in == folder and asks_for(command, change) }
+  claim before save(_, change) {
+    if change is :record(_, score) | :correct(_, score) { 0 <= score <= 10 }
+  }
+
   claim before show(from, event) {
     from == folder and command is :show(typed) and event == typed
   }
@@ -122,6 +129,13 @@ fn explain(refusal: Refusal) -> Text {
   }
 }
 
+// A mark such as 10.001 is refused before its range is checked, and the limit still has to be
+// given.
+fn with_mark_limit(take error: cli.Error) -> cli.Error {
+  if "{error.name}" != "MARK" { return error }
+  cli.invalid("scores", "MARK has to be a number from 0 to 10, with at most 2 decimal places")
+}
+
 fn complain(exit_code: u8, message: Str) -> u8 {
   io.report(exit_code, "scores: {system.unquoted_line(message)}")
 }
@@ -136,7 +150,7 @@ fn main() -> u8 {
       and command == options.command
   }
 
-  options = cli.read<Options>("scores") catch e { return cli.report(e) }
+  options = cli.read<Options>("scores") catch e { return cli.report(with_mark_limit(e)) }
   meet = options.meet.text()
   output = run(options.meet.path(), options.command) catch e {
     return match e {

@@ -100,6 +100,64 @@ test "a bad mark, count or name is a usage error" with scenarios {
   })
 }
 
+test "a mark runs from 0 to 10, and the message for any other gives the limit" with scenarios {
+  command = each("record 3m Bo J1", "correct 3m Ann J1")
+  (accepted, shown) = each(("0", "0.00"), ("9.99", "9.99"), ("10", "10.00"))
+  with_meet(() => {
+    log = read_file("meet/changes.jsonl")
+    for mark in ["10.01", "10.001", "75", "1e3", "92233720368547758.08", "-0.01"] {
+      result = scores("{command} {mark}")
+      expect result.exit_code == 2 and result.stderr.contains("from 0 to 10")
+    }
+
+    expect read_file("meet/changes.jsonl") == log
+    expect scores("{command} {accepted}").stdout.contains("J1={shown}")
+  })
+}
+
+// A version with no limit on marks saved these, and J3's 75 was meant to be 7.5.
+const earlier_log: List<Text> = [
+  `{"change":{"trim":["3m",{"lowest":1,"highest":1}]},"averages":[]}`,
+  `{"change":{"record":[{"event":"3m","competitor":"Ann","judge":"J1"},7.00]},`
+    + `"averages":[{"competitor":"Ann","average":null}]}`,
+  `{"change":{"record":[{"event":"3m","competitor":"Ann","judge":"j2"},6.00]},`
+    + `"averages":[{"competitor":"Ann","average":null}]}`,
+  `{"change":{"record":[{"event":"3m","competitor":"Ann","judge":"J3"},75.00]},`
+    + `"averages":[{"competitor":"Ann","average":7.00}]}`,
+  `{"change":{"record":[{"event":"3m","competitor":"Bo Li","judge":"J1"},8.00]},`
+    + `"averages":[{"competitor":"Bo Li","average":null}]}`,
+  `{"change":{"trim":["Tower",{"lowest":0,"highest":0}]},"averages":[]}`,
+  `{"change":{"record":[{"event":"Tower","competitor":"Cy","judge":"Kim"},6.50]},`
+    + `"averages":[{"competitor":"Cy","average":6.50}]}`,
+]
+
+fn with_earlier_meet(scene: fn()) {
+  scenarios.run(main, autostart: false, () => {
+    write_file("meet/changes.jsonl", earlier_log.join("\n") + "\n")
+    write_file("meet/head.json", `{"size":767,"crc32":114354416}` + "\n")
+    scene()
+  })
+}
+
+test "a higher mark that's already saved shows and counts until it's changed" with scenarios {
+  (command, row) = each(
+    ("correct 3m Ann J3 7.5", "Ann  6.83  j2=6.00  J1=7.00  J3=7.50"),
+    ("withdraw 3m Ann J3", "Ann  6.50  j2=6.00  J1=7.00"),
+  )
+  with_earlier_meet(() => {
+    expect scores("show").stdout.lines() == [
+      "3m (drops 1 lowest, 1 highest)",
+      "Ann              7.00  (j2=6.00)  J1=7.00  (J3=75.00)",
+      "Bo Li  no average yet  J1=8.00",
+      "",
+      "Tower (drops 0 lowest, 0 highest)",
+      "Cy  6.50  Kim=6.50",
+    ]
+    expect scores("trim 3m --lowest 0 --highest 0").stdout.contains("29.33")
+    expect scores(command).stdout.lines().last() == row
+  })
+}
+
 test "a name that shows as nothing is a usage error" with scenarios {
   name = each("\u{200b}", " \u{feff}\u{a0}\u{2060}", "\u{ad}", "\u{3164}", "\u{2800}", "\u{301}")
   with_meet(() => {
@@ -262,7 +320,7 @@ fn check_against_model(steps: [(Step, Spellings)]) {
       answer = (CommandResult {
         stdout: expected.follow(step, spellings),
       }) catch Complaint(complaint) {
-        refusal(complaint.message)
+        CommandResult { ..refusal(complaint.message), exit_code: complaint.exit_code }
       }
 
       expect unaligned(scores(step.arguments(spellings))) == answer
@@ -289,6 +347,7 @@ test "each command and refusal agrees with the model for every two spellings" wi
     :record(first_row, 2, 12),
     :record(Row { event: true, competitor: false }, 0, 12),
     :correct(first_row, 1, 12),
+    :correct(first_row, 1, 21),
     :correct(Row { event: false, competitor: true }, 1, 12),
     :trim(false, 1, 0),
     :withdraw(first_row, 0),

@@ -2,7 +2,7 @@
 
 // There are few of each, so that steps often meet and marks often tie.
 type Small = Int where 0 <= it <= 2
-type HalfPoints = Int where 12 <= it <= 17
+type HalfPoints = Int where 12 <= it <= 21  // The last is over the limit.
 type Judge = Int where 0 <= it <= 4
 pub data Row { event: Bool, competitor: Bool }
 
@@ -63,7 +63,7 @@ pub data ModelRow { name: Text, marks: Map<Int, ModelMark> = Map() }
 pub data ModelMark { judge: Text, hundredths: Int }
 
 // What a refused step complains of.
-pub data Complaint { message: Text }
+pub data Complaint { message: Text, exit_code: u8 = 1 }
 
 // Returns what the step prints, apart from its spacing.
 pub fn Model.follow(edit self, step: Step, spellings: Spellings) -> Text {
@@ -74,6 +74,7 @@ pub fn Model.follow(edit self, step: Step, spellings: Spellings) -> Text {
       "saved\n" + @shown_event(event)
     }
     :record(row, judge, halves) => {
+      check_limit(halves)
       @check_event(row.event, spellings)
       first_row = ModelRow { name: spellings.competitor.kept("c{row.competitor}") }
       first_mark = ModelMark { judge: spellings.judge.kept("j{judge}"), hundredths: halves * 50 }
@@ -90,6 +91,7 @@ pub fn Model.follow(edit self, step: Step, spellings: Spellings) -> Text {
       @receipt(row)
     }
     :correct(row, judge, halves) => {
+      check_limit(halves)
       @check_mark(row, judge, spellings)
       @rows[row].marks[judge].hundredths = halves * 50
       @receipt(row)
@@ -100,6 +102,14 @@ pub fn Model.follow(edit self, step: Step, spellings: Spellings) -> Text {
       @rows.retain((_, kept) => not kept.marks.is_empty())
       @receipt(row)
     }
+  }
+}
+
+fn check_limit(half_points: Int) {
+  if half_points <= 20 { return }
+  fail Complaint {
+    message: "MARK has to be a number from 0 to 10, with at most 2 decimal places (see --help)",
+    exit_code: 2,
   }
 }
 
