@@ -89,6 +89,7 @@ spec fn asks_for(command: Command, change: Change) -> Bool {
       and score == mark
     :withdraw(slot) => command is :withdraw(event, competitor, judge)
       and slot == Slot { event, competitor, judge }
+    :panel(_, _) => false
   }
 }
 
@@ -103,7 +104,7 @@ fn save(folder: Path, requested: Change) -> Text {
 
   store.Saved { change, meet } = store.commit(folder, requested)
   "saved\n" + match change {
-    :trim(event, _) => report.event_table(event, meet.events[event])
+    :trim(event, _) | :panel(event, _) => report.event_table(event, meet.events[event])
     :record(slot, _) | :correct(slot, _) | :withdraw(slot) =>
       report.competitor_table(slot.event, meet.events[slot.event], slot.competitor)
   }
@@ -126,6 +127,10 @@ fn explain(refusal: Refusal) -> Text {
       "{slot.judge} already gave {slot.competitor} {score} in {slot.event}; `correct` changes it"
     :twin_withdrawn(slot) => "a mark with matching names has already been withdrawn; to withdraw "
       + "{slot.judge}'s for {slot.competitor} in {slot.event} too, copy its names from `show`"
+    :not_on_panel(slot, panel) =>
+      "{slot.judge} isn't on the panel for {slot.event}, which is {panel.join(", ")}"
+    :left_off_panel(slot) =>
+      "that panel leaves out {slot.judge}, who has marked {slot.competitor} in {slot.event}"
   }
 }
 

@@ -41,3 +41,35 @@ test "a mark needs an event, and a correction needs a mark" {
   expect meet.apply(:correct(ann("d"), 7)) fails Refusal.no_mark(ann("d"))
   expect meet == meet_with_marks()
 }
+
+test "a panel needs an event, and every judge who has a mark in it" {
+  var meet = meet_with_marks()
+  bos_mark = Slot { ..ann("d"), competitor: "Bo" }
+  meet.apply(:record(bos_mark, 7))
+  before = copy meet
+  expect meet.apply(:panel("1m", ["a"])) fails Refusal.no_event("1m")
+  expect meet.apply(:panel("3m", ["a", "c", "d"])) fails Refusal.left_off_panel(ann("b"))
+  expect meet.apply(:panel("3m", ["a", "b", "c"])) fails Refusal.left_off_panel(bos_mark)
+  expect meet == before
+}
+
+test "a panel changes no mark, outlasts a trim, and refuses other judges until it's replaced" {
+  var meet = meet_with_marks()
+  panel: Panel = ["C", "B", "A"]
+  meet.apply(:panel("3m", panel))
+  meet.apply(:trim("3m", one_each))
+  expect meet.events["3m"].sheets == meet_with_marks().events["3m"].sheets
+  expect meet.apply(:record(ann("d"), 8)) fails Refusal.not_on_panel(ann("d"), panel)
+
+  meet.apply(:panel("3m", panel + ["D"]))
+  meet.apply(:record(ann("d"), 8))
+  expect meet.anns_average() == 7.5
+}
+
+test "a panel is only for its own event" {
+  var meet = meet_with_marks()
+  meet.apply(:trim("1m", one_each))
+  meet.apply(:panel("1m", ["z"]))
+  meet.apply(:record(ann("d"), 8))
+  expect meet.panel_of("3m") is none
+}

@@ -12,6 +12,8 @@ pub fn respell(meet: Meet, change: Change) -> Change {
     :record(slot, score) => :record(respell_slot(meet, slot), score)
     :correct(slot, score) => :correct(respell_slot(meet, slot), score)
     :withdraw(slot) => :withdraw(respell_slot(meet, slot))
+    :panel(event, panel) =>
+      :panel(respell_event(meet, event), panel.map(judge => copy unicode.trim(judge)))
   }
 }
 
@@ -23,6 +25,10 @@ pub spec fn is_respelling(change: Change, typed: Change) -> Bool {
     :correct(slot, score) =>
       change is :correct(at, kept) and is_same_slot(at, slot) and kept == score
     :withdraw(slot) => change is :withdraw(at) and is_same_slot(at, slot)
+    :panel(event, panel) => change is :panel(name, kept)
+      and is_spelling(name, event)
+      and kept.size == panel.size
+      and every at, judge in panel { kept[at] == unicode.trim(judge) }
   }
 }
 
@@ -59,7 +65,7 @@ spec fn slots_clash(a: Slot, b: Slot) -> Bool {
 pub spec fn adds_no_second_spelling(meet: Meet, change: Change) -> Bool {
   if not has_distinct_names(meet) { return true }
   match change {
-    :trim(name, _) => every other: Text {
+    :trim(name, _) | :panel(name, _) => every other: Text {
       if meet.events.has(other) { not clash(other, name) }
     }
     :record(slot, _) | :correct(slot, _) | :withdraw(slot) => every other: Slot {
@@ -130,6 +136,13 @@ fn spelling(known: [Text], typed: Str) -> Text {
 
   typed_key = key(trimmed)
   known.first_where(name => key(name) == typed_key) else trimmed
+}
+
+// Whether the name matches any of these. It's usually spelled the same, which is quicker to find.
+pub fn is_among(name: Str, known: [Text]) -> Bool {
+  if known.has(name) { return true }
+  name_key = key(name)
+  known.any(other => key(other) == name_key)
 }
 
 // Whether these are two places in one event whose names match. Only an earlier version could have

@@ -208,6 +208,7 @@ fn averages_after(meet: Meet, change: Change) -> List<Average> {
     result.any(stored => stored.competitor == competitor) == match change {
       :trim(event, _) => meet.sheet_of(event, competitor) is not none
       :record(slot, _) | :correct(slot, _) | :withdraw(slot) => competitor == slot.competitor
+      :panel(_, _) => false
     }
   }
 
@@ -231,5 +232,6 @@ fn averages_after(meet: Meet, change: Change) -> List<Average> {
       sheet = meet.events[slot.event].sheets.get(slot.competitor)
       [Average { competitor: slot.competitor, average: sheet?.average }]
     }
+    :panel(_, _) => []
   }
 }

@@ -21,6 +21,7 @@ test "what was committed is what's loaded" {
 test "each line holds a change and the averages that it led to" {
   _ = commit_two_marks()
   _ = commit("meet", :trim("3m", Trim { lowest: 0, highest: 0 }))
+  _ = commit("meet", :panel("3M", [" B ", "a"]))
   expect io.read_text("meet/changes.jsonl").lines() == [
     `{"change":{"trim":["3m",{"lowest":1,"highest":0}]},"averages":[]}`,
     `{"change":{"record":[{"event":"3m","competitor":"Ann","judge":"a"},6.00]},`
@@ -29,6 +30,7 @@ test "each line holds a change and the averages that it led to" {
       + `"averages":[{"competitor":"Ann","average":7.50}]}`,
     `{"change":{"trim":["3m",{"lowest":0,"highest":0}]},`
       + `"averages":[{"competitor":"Ann","average":6.75}]}`,
+    `{"change":{"panel":["3m",["B","a"]]},"averages":[]}`,
   ]
 }
 
@@ -59,6 +61,7 @@ test "a line with a good checksum is still checked against the marks" {
   (line, reason) = each(
     ("\{}", InvalidReason.unreadable),
     (json.encode(Entry { change: :correct(ann("c"), 9), averages: [] }), InvalidReason.refused),
+    (json.encode(Entry { change: :panel("3m", ["a"]), averages: [] }), InvalidReason.refused),
     (
       json.encode(Entry { change: :correct(ann("b"), 9), averages: [] }),
       InvalidReason.wrong_averages,
