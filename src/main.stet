@@ -21,6 +21,7 @@ Options is cli.Cli { meet as "MEET", command as "COMMAND" }
 
 type Command =
   | trim(event: Name, TrimOptions)  // open an event, or change how many marks it drops
+  | panel(event: Name, judge: Judges)  // list the only judges who may mark an event
   | record(event: Name, competitor: Name, judge: Name, mark: TypedScore)  // enter a judge's mark
   | correct(event: Name, competitor: Name, judge: Name, mark: TypedScore)  // replace a mark
   | withdraw(event: SavedName, competitor: SavedName, judge: SavedName)  // remove a mark
@@ -36,6 +37,10 @@ type TypedScore = Score where it <= 10
 
 type Name = Text
   where is_name(it) and names.is_visible(it), "can't be blank or have control characters"
+
+type Judges = List<Name>
+  where not it.is_empty(), "needs at least one name",
+    names.are_distinct(it), "can't have two names that match"
 
 // Invisible names were once accepted, and a mark that was saved under one can still be withdrawn.
 type SavedName = Text where is_name(it), "can't be blank or have control characters"
@@ -65,6 +70,7 @@ fn run(folder: Path, command: Command) -> Text {
   match command {
     :trim(event, options) =>
       save(folder, :trim(event, Trim { lowest: options.lowest, highest: options.highest }))
+    :panel(event, judges) => save(folder, :panel(event, judges))
     :record(event, competitor, judge, mark) =>
       save(folder, :record(Slot { event, competitor, judge }, mark))
     :correct(event, competitor, judge, mark) =>
@@ -89,7 +95,7 @@ spec fn asks_for(command: Command, change: Change) -> Bool {
       and score == mark
     :withdraw(slot) => command is :withdraw(event, competitor, judge)
       and slot == Slot { event, competitor, judge }
-    :panel(_, _) => false
+    :panel(name, panel) => command is :panel(event, judges) and event == name and judges == panel
   }
 }
 

@@ -158,6 +158,35 @@ test "a higher mark that's already saved shows and counts until it's changed" wi
   })
 }
 
+test "a panel refuses other judges, and can't leave out one who has a mark" with scenarios {
+  with_meet(() => {
+    expect scores("panel 3m J1 J2") == refusal("that panel leaves out J3, who has marked Ann in 3m")
+    expect scores("panel 3M ' j3 ' J1 J2").stdout
+      == "saved\n"
+        + "3m (drops 1 lowest, 1 highest; panel j3, J1, J2)\n"
+        + "Ann  7.00  (J2=6.00)  J1=7.00  (J3=9.50)\n"
+
+    log = read_file("meet/changes.jsonl")
+    expect scores("record 3m Bo J11 8")
+      == refusal("J11 isn't on the panel for 3m, which is j3, J1, J2")
+    expect scores("panel 1m J1") == refusal("there's no event called 1m; `trim` opens one")
+    expect run_command("meat panel 3m J1") == refusal("there's no meet in meat; `trim` starts one")
+    expect read_file("meet/changes.jsonl") == log
+  })
+}
+
+test "a panel with no judge, a bad name or two that match is a usage error" with scenarios {
+  with_meet(() => {
+    log = read_file("meet/changes.jsonl")
+    expect scores("panel 3m").exit_code == 2
+    for more in ["' '", "'\u{200b}'", "'J4\u{1b}'", "J1", "' j1'", "'Jo Li' 'Jo  Li'"] {
+      expect scores("panel 3m J1 J2 J3 {more}").exit_code == 2
+    }
+
+    expect read_file("meet/changes.jsonl") == log
+  })
+}
+
 test "a name that shows as nothing is a usage error" with scenarios {
   name = each("\u{200b}", " \u{feff}\u{a0}\u{2060}", "\u{ad}", "\u{3164}", "\u{2800}", "\u{301}")
   with_meet(() => {
@@ -332,7 +361,7 @@ fn check_against_model(steps: [(Step, Spellings)]) {
 const first_row = Row { event: false, competitor: false }
 
 test "the commands agree with a simple model" (steps: List<(Step, Spellings)>) with scenarios {
-  // One competitor starts with a full panel, so that even a short run has averages to move.
+  // One competitor starts with every judge's mark, so that even a short run has averages to move.
   var opening: List<Step> = [:trim(false, 1, 1)]
   for judge in 0..5 { opening.push(:record(first_row, judge, 16 - judge)) }
 
@@ -356,6 +385,31 @@ test "each command and refusal agrees with the model for every two spellings" wi
   check_against_model(spelled(opening, first) + spelled(later, second))
 }
 
+test "panels agree with the model, however the marks, the panel and later steps are spelled"
+    with scenarios {
+  (first, second) = (each(Spelling.all), each(Spelling.all))
+  second_row = Row { event: false, competitor: true }
+  opening: List<Step> = [:trim(false, 0, 0), :record(first_row, 0, 12)]
+  panels: List<Step> = [
+    :panel(true, Set.of([0])),
+    :panel(false, Set.of([1, 2])),
+    :panel(false, Set.of([2, 0, 1])),
+  ]
+  later: List<Step> = [
+    :record(first_row, 0, 14),
+    :record(first_row, 1, 13),
+    :record(second_row, 3, 13),
+    :record(second_row, 0, 13),
+    :correct(first_row, 2, 15),
+    :trim(false, 1, 0),
+    :withdraw(first_row, 1),
+    :panel(false, Set.of([0, 3])),
+    :record(first_row, 1, 13),
+    :record(first_row, 3, 13),
+  ]
+  check_against_model(spelled(opening, first) + spelled(panels, second) + spelled(later, first))
+}
+
 fn spelled(steps: [Step], spelling: Spelling) -> List<(Step, Spellings)> {
   steps.map(step => (step, Spellings { event: spelling, competitor: spelling, judge: spelling }))
 }
@@ -368,6 +422,7 @@ table Sample | arguments: Str {
   rival      | "meet record 3m Ann J4 3"
   correct    | "meet correct 3m Ann J1 5"
   withdraw   | "meet withdraw 3m Ann J1"
+  panel      | "meet panel 3m J1 J2 J3"
   show       | "meet show"
 }
 
@@ -381,7 +436,7 @@ fn check_survives_faults(arguments: Str) {
 
 test "whatever fails, a change and its averages are saved together or not at all" with scenarios {
   set_time_limit(120s)
-  sample = each(Sample.retrim, Sample.record, Sample.correct, Sample.withdraw)
+  sample = each(Sample.retrim, Sample.record, Sample.correct, Sample.withdraw, Sample.panel)
   with_meet(() => check_survives_faults(sample.arguments))
 }
 
@@ -403,6 +458,26 @@ test "whatever fails, a new meet can be started" with scenarios {
 test "two commands at once act as if one ran after the other" (first: Sample, second: Sample)
     with scenarios {
   with_meet(() => check_concurrent(first.arguments, second.arguments, reads: ["meet show"]))
+}
+
+test "a panel and a mark that it leaves out take turns" with scenarios {
+  (first, second) = each((Sample.panel, Sample.record), (Sample.record, Sample.panel))
+  with_meet(() => check_concurrent(first.arguments, second.arguments, reads: ["meet show"]))
+}
+
+test "a panel and a mark that it leaves out are never both saved, whatever fails" with scenarios {
+  set_time_limit(120s)
+  with_meet(() => {
+    rivals = [Sample.panel, Sample.record]
+    results = simulate(() => tasks.map_index(2, at => run_command(rivals[at].arguments)))
+    power_loss()
+
+    shown = scores("show")
+    (has_panel, has_mark) = (shown.stdout.contains("panel"), shown.stdout.contains("J4"))
+    expect shown.exit_code == 0 and not (has_panel and has_mark)
+    expect has_panel or not results[0].stdout.starts_with("saved")
+    expect has_mark or not results[1].stdout.starts_with("saved")
+  })
 }
 
 test "a meet can be started while another command uses it" with scenarios {

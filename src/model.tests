@@ -11,6 +11,7 @@ pub type Step =
   | record(row: Row, judge: Judge, half_points: HalfPoints)
   | correct(row: Row, judge: Judge, half_points: HalfPoints)
   | withdraw(row: Row, judge: Judge)
+  | panel(event: Bool, judges: Set<Judge>)
 
 // How each of a step's names is typed.
 pub data Spellings {
@@ -43,6 +44,8 @@ pub fn Step.arguments(self, spellings: Spellings) -> Text {
     :record(row, judge, halves) => "record {spellings.words(row, judge)} {points(halves * 50)}"
     :correct(row, judge, halves) => "correct {spellings.words(row, judge)} {points(halves * 50)}"
     :withdraw(row, judge) => "withdraw {spellings.words(row, judge)}"
+    :panel(event, judges) => "panel {spellings.event.typed("e{event}")} "
+      + judges.map(judge => spellings.judge.typed("j{judge}")).join(" ")
   }
 }
 
@@ -58,7 +61,7 @@ fn points(hundredths: Int) -> Text { "{hundredths / 100}.{(hundredths % 100).zer
 
 // Everything is found by its number, so the model never has to match names.
 pub data Model { events: Map<Bool, ModelEvent> = Map(), rows: Map<Row, ModelRow> = Map() }
-pub data ModelEvent { name: Text, lowest: Int, highest: Int }
+pub data ModelEvent { name: Text, lowest: Int, highest: Int, panel: Map<Int, Text> }
 pub data ModelRow { name: Text, marks: Map<Int, ModelMark> = Map() }
 pub data ModelMark { judge: Text, hundredths: Int }
 
@@ -70,14 +73,16 @@ pub fn Model.follow(edit self, step: Step, spellings: Spellings) -> Text {
   match step {
     :trim(event, lowest, highest) => {
       name = @events.get(event)?.name else spellings.event.kept("e{event}")
-      @events[event] = ModelEvent { name, lowest, highest }
+      panel = @events.get(event)?.panel else Map()
+      @events[event] = ModelEvent { name, lowest, highest, panel }
       "saved\n" + @shown_event(event)
     }
     :record(row, judge, halves) => {
       check_limit(halves)
       @check_event(row.event, spellings)
+      @check_on_panel(row.event, judge, spellings)
       first_row = ModelRow { name: spellings.competitor.kept("c{row.competitor}") }
-      first_mark = ModelMark { judge: spellings.judge.kept("j{judge}"), hundredths: halves * 50 }
+      first_mark = ModelMark { judge: @new_judge(row, judge, spellings), hundredths: halves * 50 }
       _ = @rows.get_or_insert(row, first_row).marks.get_or_insert(judge, first_mark)
 
       mark = @rows[row].marks[judge]
@@ -102,6 +107,45 @@ pub fn Model.follow(edit self, step: Step, spellings: Spellings) -> Text {
       @rows.retain((_, kept) => not kept.marks.is_empty())
       @receipt(row)
     }
+    :panel(event, judges) => {
+      @check_panel(event, judges, spellings)
+      @events[event].panel =
+        Map.of(judges.keys(), judge => (judge, spellings.judge.kept("j{judge}")))
+      "saved\n" + @shown_event(event)
+    }
+  }
+}
+
+// The judge's name, for a row that they haven't marked.
+fn Model.new_judge(self, row: Row, judge: Int, spellings: Spellings) -> Text {
+  @events[row.event].panel.get(judge) else spellings.judge.kept("j{judge}")
+}
+
+fn Model.check_on_panel(self, number: Bool, judge: Int, spellings: Spellings) {
+  event = @events[number]
+  if event.panel.is_empty() or event.panel.has(judge) { return }
+  fail Complaint {
+    message: "{spellings.judge.kept("j{judge}")} isn't on the panel for {event.name}, "
+      + "which is {event.panel.values().join(", ")}",
+  }
+}
+
+fn Model.check_panel(self, event: Bool, judges: Set<Judge>, spellings: Spellings) {
+  if judges.is_empty() {
+    fail Complaint { message: "JUDGE: needs at least one name (see --help)", exit_code: 2 }
+  }
+
+  @check_event(event, spellings)
+  for row, found in @rows {
+    if row.event != event { continue }
+    var left_out = copy found.marks
+    left_out.retain((judge, _) => not judges.keys().any(listed => listed == judge))
+    if left_out.values().min_by(mark => (mark.hundredths, mark.judge[..])) is some(mark) {
+      fail Complaint {
+        message: "that panel leaves out {mark.judge}, who has marked {found.name} "
+          + "in {@events[event].name}",
+      }
+    }
   }
 }
 
@@ -123,7 +167,7 @@ fn Model.check_mark(self, row: Row, judge: Int, spellings: Spellings) {
   @check_event(row.event, spellings)
   if @rows.get(row) is some(found) and found.marks.has(judge) { return }
   competitor = @rows.get(row)?.name else spellings.competitor.kept("c{row.competitor}")
-  judge_name = spellings.judge.kept("j{judge}")
+  judge_name = @new_judge(row, judge, spellings)
   fail Complaint { message: "{judge_name} hasn't marked {competitor} in {@events[row.event].name}" }
 }
 
@@ -139,7 +183,9 @@ fn Model.shown_event(self, event: Bool) -> Text {
 
 fn Model.heading(self, number: Bool) -> Text {
   event = @events[number]
-  "{event.name} (drops {event.lowest} lowest, {event.highest} highest)\n"
+  start = "{event.name} (drops {event.lowest} lowest, {event.highest} highest"
+  if event.panel.is_empty() { return start + ")\n" }
+  start + "; panel {event.panel.values().join(", ")})\n"
 }
 
 fn Model.shown_row(self, row: Row) -> Text {

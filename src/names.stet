@@ -86,7 +86,15 @@ fn respell_slot(meet: Meet, typed: Slot) -> Slot {
 
   event = respell_event(meet, typed.event)
   competitor = spelling(competitors_in(meet, event), typed.competitor)
-  Slot { event, competitor, judge: spelling(judges_of(meet, event, competitor), typed.judge) }
+
+  // A mark that's there keeps its judge's spelling, and a new one takes the panel's.
+  judges = judges_of(meet, event, competitor)
+  judge = spelling(judges, typed.judge)
+  if not judges.has(judge) and meet.panel_of(event) is some(panel) {
+    return Slot { event, competitor, judge: spelling(panel, typed.judge) }
+  }
+
+  Slot { event, competitor, judge }
 }
 
 fn competitors_in(meet: Meet, event_name: Str) -> List<Text> {
@@ -143,6 +151,10 @@ pub fn is_among(name: Str, known: [Text]) -> Bool {
   if known.has(name) { return true }
   name_key = key(name)
   known.any(other => key(other) == name_key)
+}
+
+pub fn are_distinct(names: [Text]) -> Bool {
+  Set.of(names.map(name => key(name))).size == names.size
 }
 
 // Whether these are two places in one event whose names match. Only an earlier version could have

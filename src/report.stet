@@ -18,7 +18,8 @@ pub fn competitor_table(name: Str, event: Event, competitor: Str) -> Text {
 }
 
 fn heading(name: Str, event: Event) -> Text {
-  "{name} (drops {event.trim.lowest} lowest, {event.trim.highest} highest)\n"
+  panel = event.panel.map(judges => "; panel {judges.join(", ")}") else ""
+  "{name} (drops {event.trim.lowest} lowest, {event.trim.highest} highest{panel})\n"
 }
 
 fn aligned(rows: [List<Text>]) -> Text { unicode.format_table(rows, [:left, :right]) }

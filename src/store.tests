@@ -162,10 +162,19 @@ fn commit_unmatched(places: [Place]) {
   }
 }
 
+// Given a spelling, this sets a panel that covers every Name.
+fn commit_panel(spelling: Name?) {
+  first = spelling else return
+  second = if first is :other { Name.plain } else { Name.other }
+  _ = commit("meet", :panel("3m", [first.text, second.text]))
+}
+
 test "a change that's made again does nothing more, whatever names the meet has" (
   places: List<Place>,
+  panel_spelling: Name?,
 ) {
   commit_unmatched(places)
+  commit_panel(panel_spelling)
   for competitor in Name.all {
     for judge in Name.all {
       slot = Place { competitor, judge }.slot()
@@ -192,8 +201,10 @@ test "a correction that's made again doesn't move on to a second judge whose nam
 
 test "every mark can be withdrawn by its own spelling, whatever names the meet has" (
   places: List<Place>,
+  panel_spelling: Name?,
 ) {
   commit_unmatched(places)
+  commit_panel(panel_spelling)
   for place in Set.of(places) {
     expect commit("meet", :withdraw(place.slot())).change == :withdraw(place.slot())
   }
