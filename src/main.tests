@@ -175,6 +175,35 @@ test "a panel refuses other judges, and can't leave out one who has a mark" with
   })
 }
 
+test "a meet from an earlier version gets a panel, and its rows show the marks that aren't in"
+    with scenarios {
+  listed = "3m (drops 1 lowest, 1 highest; panel J1, J2, J3, J10)\n"
+  with_earlier_meet(() => {
+    expect scores("panel 3m J1 J2 J10")
+      == refusal("that panel leaves out J3, who has marked Ann in 3m")
+    expect scores("panel 3M J1 J2 J3 J10").stdout
+      == "saved\n{listed}"
+        + "Ann              7.00  (j2=6.00)  J1=7.00  (J3=75.00)  J10=?\n"
+        + "Bo Li  no average yet  J1=8.00    J2=?     J3=?        J10=?\n"
+    expect scores("record 3m Ann J11 8")
+      == refusal("J11 isn't on the panel for 3m, which is J1, J2, J3, J10")
+    expect scores("record 3m Ann j10 10").stdout
+      == "saved\n{listed}Ann  8.50  (j2=6.00)  J1=7.00  J10=10.00  (J3=75.00)\n"
+    expect scores("record 3m 'Bo  Li' J3 8.5").stdout
+      == "saved\n{listed}Bo Li  no average yet  J1=8.00  J3=8.50  J2=?  J10=?\n"
+
+    too_high = scores("record 3m 'Bo Li' J2 10.01")
+    expect too_high.exit_code == 2 and too_high.stdout == "" and too_high.stderr.contains("10")
+    expect scores("correct 3m Ann J3 7.5").stdout
+      == "saved\n{listed}Ann  7.25  (j2=6.00)  J1=7.00  J3=7.50  (J10=10.00)\n"
+    expect scores("show").stdout
+      == listed
+        + "Ann              7.25  (j2=6.00)  J1=7.00  J3=7.50  (J10=10.00)\n"
+        + "Bo Li  no average yet  J1=8.00    J3=8.50  J2=?     J10=?\n"
+        + "\nTower (drops 0 lowest, 0 highest)\nCy  6.50  Kim=6.50\n"
+  })
+}
+
 test "a panel with no judge, a bad name or two that match is a usage error" with scenarios {
   with_meet(() => {
     log = read_file("meet/changes.jsonl")

@@ -191,7 +191,12 @@ fn Model.heading(self, number: Bool) -> Text {
 fn Model.shown_row(self, row: Row) -> Text {
   found = @rows.get(row) else return ""
   event = @events[row.event]
-  "{found.name} {shown_marks(found.marks.values(), event.lowest, event.highest)}\n"
+  var line = "{found.name} {shown_marks(found.marks.values(), event.lowest, event.highest)}"
+  for judge, name in event.panel {
+    if not found.marks.has(judge) { line.add(" {name}=?") }
+  }
+
+  line + "\n"
 }
 
 fn shown_marks(marks: [ModelMark], lowest: Int, highest: Int) -> Text {

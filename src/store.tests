@@ -226,3 +226,13 @@ test "a mark that never stood beside its twin can be withdrawn by any spelling" 
   typed = Place { competitor: :padded, judge: :plain }.slot()
   expect commit("meet", :withdraw(typed)).change == :withdraw(entered)
 }
+
+test "one name on a panel covers two matching judges, and each mark keeps its own spelling" {
+  (plain, upper) =
+    (Place { competitor: :plain, judge: :plain }, Place { competitor: :plain, judge: :upper })
+  commit_unmatched([plain, upper])
+  commit_panel(each(Name.plain, Name.upper, Name.padded))
+
+  meet = commit("meet", :correct(upper.slot(), 9)).meet
+  expect meet.score_at(plain.slot()) == 7 and meet.score_at(upper.slot()) == 9
+}
