@@ -45,3 +45,9 @@ assert averages_from("correct e0 c0 j7 0") == ["7.00"]
 assert averages_from("withdraw e0 c0 j7") == ["7.40"]
 assert averages_from("trim e0 --lowest 3 --highest 3") == ["7.50"] * COMPETITORS
 assert averages_from("show e0") == ["7.50"] * COMPETITORS
+
+# The panel's spelling isn't the marks', so each of them has to be matched.
+panel = " ".join(f"J{judge}" for judge in range(len(MARKS) + 1))
+assert averages_from(f"panel e1 {panel}") == ["7.40"] * COMPETITORS
+assert averages_from("record e1 c0 j7 10") == ["7.75"]
+assert averages_from("show e1") == ["7.75"] + ["7.40"] * (COMPETITORS - 1)
