@@ -44,11 +44,13 @@ fn followed(take meet: Meet, entry: Entry) -> Meet? {
   meet
 }
 
-// Each mark and each trim is what the last change to name it made it, so none is lost or invented.
+// Each mark, trim and panel is what the last change to name it made it, so none is lost or
+// invented.
 pub proof fn last_change_stands(entries: [Entry]) {
   claim if meet_after(entries) is some(meet) {
     (every slot: Slot { meet.score_at(slot) == latest_score(entries, slot) })
-      and every event: Text { meet.events.get(event)?.trim == latest_trim(entries, event) }
+      and (every event: Text { meet.events.get(event)?.trim == latest_trim(entries, event) })
+      and every event: Text { meet.panel_of(event) == latest_panel(entries, event) }
   }
 
   if not entries.is_empty() { last_change_stands(entries[..entries.size - 1]) }
@@ -66,6 +68,13 @@ spec fn latest_trim(entries: [Entry], event: Text) -> Trim? {
   match (try entries.last()).change {
     :trim(named, trim) if named == event => trim
     else => latest_trim(entries[..entries.size - 1], event)
+  }
+}
+
+spec fn latest_panel(entries: [Entry], event: Text) -> Panel? {
+  match (try entries.last()).change {
+    :panel(named, panel) if named == event => panel
+    else => latest_panel(entries[..entries.size - 1], event)
   }
 }
 

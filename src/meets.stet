@@ -11,6 +11,9 @@ pub type Event {
   pub readonly panel: Panel? = none,
 }
   claim every _, sheet in @sheets { sheet.trim == @trim and not sheet.marks.is_empty() }
+  claim every _, sheet in @sheets {
+    every mark in sheet.marks { admits(@panel, mark.judge) }
+  }
 
 // The only judges who may mark an event.
 pub type Panel = List<Text> where not it.is_empty()
@@ -62,6 +65,19 @@ pub fn Meet.apply(edit self, change: Change) {
   claim if succeeds {
     every name: Text {
       @events.get(name)?.trim == trim_after(change, name, (old @events).get(name)?.trim)
+    }
+  }
+
+  claim if succeeds {
+    every name: Text {
+      @panel_of(name) == panel_after(change, name, (old self).panel_of(name))
+    }
+  }
+
+  // Setting a panel changes no mark and no average.
+  claim if change is :panel(_, _) {
+    every event: Text, competitor: Text {
+      @sheet_of(event, competitor) == (old self).sheet_of(event, competitor)
     }
   }
 
@@ -132,6 +148,8 @@ fn Event.set_trim(edit self, trim: Trim) {
 }
 
 fn Event.set_score(edit self, competitor: Str, judge: Str, score: Score) {
+  proved require admits(@panel, judge)
+
   edit sheet = @sheets.get_or_insert(competitor, Sheet(@trim))
   sheet = sheet.with_score(judge, score)
 }
@@ -182,7 +200,7 @@ spec fn is_allowed(meet: Meet, change: Change) -> Bool {
 
 // An event without a panel takes any judge.
 spec fn admits(panel: Panel?, judge: Str) -> Bool {
-  if panel is some(judges) { names.is_among(judge, judges) }
+  if panel is some(judges) { names.matches_any(judge, judges) }
 }
 
 spec fn score_after(change: Change, slot: Slot, before: Score?) -> Score? {
@@ -195,4 +213,8 @@ spec fn score_after(change: Change, slot: Slot, before: Score?) -> Score? {
 
 spec fn trim_after(change: Change, event: Text, before: Trim?) -> Trim? {
   if change is :trim(named, trim) and named == event { trim } else { before }
+}
+
+spec fn panel_after(change: Change, event: Text, before: Panel?) -> Panel? {
+  if change is :panel(named, panel) and named == event { panel } else { before }
 }

@@ -7,6 +7,13 @@ pub fn respell(meet: Meet, change: Change) -> Change {
   claim is_respelling(result, change)
   claim adds_no_second_spelling(meet, result)
 
+  // A new mark takes the panel's spelling.
+  claim if result is :record(slot, _)
+      and meet.score_at(slot) is none
+      and meet.panel_of(slot.event) is some(panel) {
+    panel.has(slot.judge) or not matches_any(slot.judge, panel)
+  }
+
   match change {
     :trim(event, trim) => :trim(respell_event(meet, event), trim)
     :record(slot, score) => :record(respell_slot(meet, slot), score)
@@ -78,6 +85,10 @@ pub fn respell_event(meet: Meet, typed: Str) -> Text { spelling(meet.events.keys
 
 fn respell_slot(meet: Meet, typed: Slot) -> Slot {
   claim is_same_slot(result, typed)
+  claim if meet.score_at(result) is none and meet.panel_of(result.event) is some(panel) {
+    panel.has(result.judge) or not matches_any(result.judge, panel)
+  }
+
   claim if has_distinct_names(meet) {
     every other: Slot {
       if meet.score_at(other) is not none { not slots_clash(other, result) }
@@ -148,9 +159,15 @@ fn spelling(known: [Text], typed: Str) -> Text {
 
 // Whether the name matches any of these. It's usually spelled the same, which is quicker to find.
 pub fn is_among(name: Str, known: [Text]) -> Bool {
+  claim result == matches_any(name, known)
+
   if known.has(name) { return true }
   name_key = key(name)
   known.any(other => key(other) == name_key)
+}
+
+pub spec fn matches_any(name: Str, known: [Text]) -> Bool {
+  any other in known { other == name or key(other) == key(name) }
 }
 
 pub fn are_distinct(names: [Text]) -> Bool {

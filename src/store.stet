@@ -6,7 +6,7 @@ part history
 
 import json { Json }
 import ./journal { JournalError }
-import ./meets { Change, Meet, Refusal, Slot }
+import ./meets { Change, Meet, Panel, Refusal, Slot }
 import ./names
 import ./sheets { Score, Trim }
 
