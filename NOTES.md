@@ -19,8 +19,7 @@ None.
 10. A meet that an earlier version saved opens with the same marks and averages.
 
 ## Other rules
-- A mark that's typed runs from 0 to 10. A higher one that's already saved shows and counts until
-  it's corrected or withdrawn.
+- A mark above 10 that's already saved shows and counts until it's corrected or withdrawn.
 - The two ends have separate counts. They're chosen for each event, and can be changed at any time.
 - For now, a competitor has one dive in an event. A meet with rounds can make each round an event.
 - Averages are rounded to two decimal places, and halves go up. A mark with more places is refused.
@@ -40,11 +39,9 @@ None.
 - `withdraw` can still remove a mark that an earlier version saved under an invisible name, or under
   one of two names that now match, if that name is typed exactly. Once one of two such marks has
   gone, no other spelling withdraws the second, so that running the command again can't.
-- A panel replaces any earlier one, in the order and spelling typed, less outer spaces. `trim` keeps it.
-  It needs at least one judge, each with a name that `record` would take, and no two that match.
-- A panel that leaves out a judge who has a mark in the event is refused. With a panel, `record`
-  refuses any other judge. An event without one takes any judge.
+- A panel is kept in the order and spelling typed, less outer spaces, and `trim` leaves it alone. It
+  needs at least one judge, each with a name that `record` would take, and no two that match. So it
+  can be replaced, but not removed.
 - Names match the panel's as they match elsewhere. A new mark takes the panel's spelling, and earlier
-  marks keep theirs.
-- The heading lists the panel, and each row ends with a cell such as `J3=?` for each of its judges
-  whose mark isn't in.
+  marks keep theirs. One name on it covers every saved spelling that matches, even two in one row.
+- A row's `?` cells come after its marks, in the panel's order.

@@ -24,6 +24,15 @@ parentheses:
 
 Marks run from 0 to 10, with at most two decimal places.
 
+An event takes any judge until it has a panel. After `scores meet panel 3m J1 J2 J3`, `record` refuses
+anyone else, and a `?` shows each mark that isn't in, so that row's average isn't final:
+
+    3m (drops 1 lowest, 1 highest; panel J1, J2, J3)
+    Ann            6.00  (J1=5.00)  J2=6.00  (J3=9.50)
+    Bo   no average yet  J1=8.00    J2=?     J3=?
+
+Run `panel` again to replace the list. It has to include every judge who has a mark in the event.
+
 A change prints `saved` once it's on the disk. If you didn't see that, run the command again, which
 does no harm: a `withdraw` that had been saved is then refused. Several commands can run at once.
 
@@ -37,6 +46,7 @@ does no harm: a `withdraw` that had been saved is then refused. Several commands
 
 ## The files
 - `changes.jsonl` has a line of JSON for each change, which also holds the averages that it led to.
+  A version without `panel` takes a meet that has one for damaged, and leaves it alone.
 - `head.json` has the size and the CRC-32 of the part of that log that's committed.
 
 A change is added to the log and synced, and is then committed by replacing the head atomically.
@@ -64,20 +74,24 @@ Each proof is about calls that end without a panic or running out of memory.
   It's never outside the range of the marks that count.
 - A judge has at most one mark for a competitor in an event. Recording never replaces a mark with
   another, and correcting or withdrawing needs one to be there.
+- In an event with a panel, every mark's judge matches a name on it, in any meet that loads. A new
+  mark takes the panel's spelling. Setting a panel changes no mark and no average, and is refused in
+  memory just if the event is unknown or a judge who has a mark there is left out.
 - No change gives an event, a competitor in it or one of their judges a second spelling, if the meet
   had none before. A new meet has none. Which spellings count as one name is only tested, and a log
-  from an earlier version isn't checked for them.
+  from an earlier version isn't checked for them. A panel may spell a judge unlike their marks.
 - Once the command line has been parsed, the change that's saved has the kind, the mark and the counts
-  that were typed, and names that match the typed ones.
-- In memory, a change does just what it names and leaves every other mark and trim alone. A refused
-  one changes nothing.
+  that were typed, and names that match the typed ones. That mark is from 0 to 10. A panel has the
+  typed names in their order, less outer spaces.
+- In memory, a change does just what it names and leaves every other mark, trim and panel alone. A
+  refused one changes nothing.
 - A change is written as one line, which reads back as that change with its averages. Each of those
   is the trimmed average of that competitor's marks, and every average that moved is among them.
 - The line goes just past the committed ones, and the new head has the size and the checksum of them
   all. The line is synced before the head is saved, and `saved` is printed after both.
-- The meet that's loaded is the one that the committed lines make, in order, so each mark and trim is
-  as the last change to name it left it. With a change's line added, they always load, as the meet
-  that the change left. That the disk gives back what was written is only tested.
+- The meet that's loaded is the one that the committed lines make, in order, so each mark, trim and
+  panel is as the last change to name it left it. With a change's line added, they always load, as the
+  meet that the change left. That the disk gives back what was written is only tested.
 - Recovery only cuts the log at the end of the committed lines, and never if it found a second change
   past them. Finding that one is only tested. It removes and rewrites nothing else, and syncs the
   folder before a line is added.
@@ -88,7 +102,8 @@ Each proof is about calls that end without a panic or running out of memory.
 
 ## What's checked on every run
 The log's size and checksum, that no second change lies past the head, that each change fits the ones
-before it, and that each stored average matches the marks. A typed name is checked for being blank.
+before it, and that each stored average matches the marks. A typed name is checked for being blank, a
+typed mark for its range, and a typed panel for two names that match.
 
 ## What's only tested
 - That this order of writes really survives a crash, and that what a crash leaves isn't taken for
@@ -96,7 +111,9 @@ before it, and that each stored average matches the marks. A typed name is check
   of recovery, and test/kill.py kills the real program.
 - That commands which run at once don't disturb each other, and that damage and an old head are
   reported.
+- That a meet from an earlier version opens with the same marks and averages.
 - That a valid command is accepted, and that one which is run again does nothing more.
-- Parsing the command line, which names match or are blank, breaking ties, and all that's printed.
-  Generated commands, in varied spellings, are run beside the model in src/model.tests. Each one's
-  exit code, output and refusal are compared with the model's, as is the table after it.
+- Parsing the command line, which names match or are blank, breaking ties, and all that's printed,
+  including the `?` cells. Generated commands, in varied spellings, are run beside the model in
+  src/model.tests. Each one's exit code, output and refusal are compared with the model's, as is the
+  table after it.
