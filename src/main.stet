@@ -143,7 +143,7 @@ fn explain(refusal: Refusal) -> Text {
 // A mark such as 10.001 is refused before its range is checked, and the limit still has to be
 // given.
 fn with_mark_limit(take error: cli.Error) -> cli.Error {
-  if "{error.name}" != "MARK" { return error }
+  if "{error.name}" != "MARK" or error.reason is :unknown_command { return error }
   cli.invalid("scores", "MARK has to be a number from 0 to 10, with at most 2 decimal places")
 }
 

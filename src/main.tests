@@ -115,6 +115,13 @@ test "a mark runs from 0 to 10, and the message for any other gives the limit" w
   })
 }
 
+test "an unknown command called MARK isn't taken for a bad mark" with scenarios {
+  with_meet(() => {
+    expect scores("MARK 3m Bo J1 7")
+      == CommandResult { exit_code: 2, stderr: "scores: unknown command MARK (see --help)\n" }
+  })
+}
+
 // A version with no limit on marks saved these, and J3's 75 was meant to be 7.5.
 const earlier_log: List<Text> = [
   `{"change":{"trim":["3m",{"lowest":1,"highest":1}]},"averages":[]}`,
