@@ -8,37 +8,53 @@ None.
 2. A mark and its effect on the average are saved together or not at all.
 3. Every average is the mean of the marks that count now, and there's none while too few are in.
 4. Just as many marks as I chose are dropped from each end, and they're the lowest and the highest.
-5. A judge has one mark for a competitor in an event, and only a correction changes it.
-6. A change touches no mark but the one that I named, and a refused change touches nothing.
+5. A judge has one mark for a dive, and only a correction changes it.
+6. A change touches no mark but the one that I named, a change to one dive touches no other dive,
+   and a refused change touches nothing.
 7. If the files are damaged I'm told so. I'm never shown wrong or missing marks as if all were well.
    The one exception is a head.json that's exactly one change old, which is taken for a crash, since
    the files can't tell the two apart.
 8. In an event with a panel, every mark is from a judge on that panel, after any commands and any
    crash.
-9. Setting a panel changes no mark and no average.
-10. A meet that an earlier version saved opens with the same marks and averages.
+9. Setting a panel, the rounds or a difficulty changes no mark and no average.
+10. A meet that an earlier version saved opens with the same marks and averages, in round 1.
+11. Every total is the sum of that competitor's points, from the marks, difficulties, trim and panel
+    as they now stand, after any change and any crash.
+12. A higher total always has a better place.
 
 ## Other rules
 - A mark above 10 that's already saved shows and counts until it's corrected or withdrawn.
 - The two ends have separate counts. They're chosen for each event, and can be changed at any time.
-- For now, a competitor has one dive in an event. A meet with rounds can make each round an event.
+- An event has 1 to 20 rounds, and starts with one. Its trim and its panel cover them all. A round
+  that has a mark or a difficulty can't be removed.
+- `--round 1` is accepted in an event with one round. Any whole number past the last round is a
+  refusal and not a usage error, however large it is.
+- A refusal names the dive's round if `--round` was given, or if it isn't the first.
+- A difficulty is read as a mark is, by its value, so 2.40 is 2.4 and 2.45 is refused. `none` has to
+  be in lower case.
+- A dive has points only while it has a difficulty, an average and a mark from every judge on any
+  panel. They're the exact mean of the marks that count, times 3, times the difficulty, rounded once.
+- Equal totals share a place, even at 0.00, and are listed by name, byte by byte.
 - Averages are rounded to two decimal places, and halves go up. A mark with more places is refused.
 - Tied marks are ranked by the judge's name, byte by byte. So the first name is dropped at the low
   end and the last at the high end, whatever order they were entered in.
 - An average appears as soon as one mark is left after trimming. Until then no mark shows as dropped.
 - Only `trim` makes a meet or an event, so a mistyped one is refused when a mark is entered.
 - Recording the same mark again succeeds. Withdrawing a mark that isn't there is refused.
-- A competitor is listed from their first mark until their last is withdrawn. Events and competitors
-  are shown in the order that they were entered.
+- A dive is listed while it has a mark or a difficulty. Events, and the dives in each round, are
+  shown in the order that they were entered.
+- A competitor keeps one spelling in an event for as long as they have a listed dive in any round. A
+  judge's spelling is kept for each dive.
 - Names match whatever their case, the spaces around them and any invisible characters in them, such
   as U+200B, and keep their first spelling. A run of spaces of any kind, such as no-break ones,
   matches one plain space. Names can't have control characters or be blank, which includes any that
   shows as nothing.
-- Two names that an earlier version saved, and that now match, stay apart. Each is reached by its
-  exact spelling.
+- Two names that an earlier version saved, and that now match, stay apart, in the standings too.
+  Each is reached by its exact spelling, in every round.
 - `withdraw` can still remove a mark that an earlier version saved under an invisible name, or under
   one of two names that now match, if that name is typed exactly. Once one of two such marks has
-  gone, no other spelling withdraws the second, so that running the command again can't.
+  gone, no other spelling withdraws the second, so that running the command again can't. The same goes
+  for removing their difficulties in one round.
 - A panel is kept in the order and spelling typed, less outer spaces, and `trim` leaves it alone. It
   needs at least one judge, each with a name that `record` would take, and no two that match. So it
   can be replaced, but not removed.
