@@ -44,13 +44,16 @@ fn followed(take meet: Meet, entry: Entry) -> Meet? {
   meet
 }
 
-// Each mark, trim and panel is what the last change to name it made it, so none is lost or
-// invented.
+// Each mark, trim, panel and number of rounds is what the last change to name it made it, so none
+// is lost or invented.
 pub proof fn last_change_stands(entries: [Entry]) {
   claim if meet_after(entries) is some(meet) {
     (every slot: Slot { meet.score_at(slot) == latest_score(entries, slot) })
       and (every event: Text { meet.events.get(event)?.trim == latest_trim(entries, event) })
-      and every event: Text { meet.panel_of(event) == latest_panel(entries, event) }
+      and (every event: Text { meet.panel_of(event) == latest_panel(entries, event) })
+      and every event: Text {
+        (meet.rounds_in(event) else 1) == latest_rounds(entries, event)
+      }
   }
 
   if not entries.is_empty() { last_change_stands(entries[..entries.size - 1]) }
@@ -75,6 +78,14 @@ spec fn latest_panel(entries: [Entry], event: Text) -> Panel? {
   match (try entries.last()).change {
     :panel(named, panel) if named == event => panel
     else => latest_panel(entries[..entries.size - 1], event)
+  }
+}
+
+spec fn latest_rounds(entries: [Entry], event: Text) -> RoundCount {
+  last = entries.last() else return 1
+  match last.change {
+    :rounds(named, count) if named == event => count
+    else => latest_rounds(entries[..entries.size - 1], event)
   }
 }
 

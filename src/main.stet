@@ -96,6 +96,7 @@ spec fn asks_for(command: Command, change: Change) -> Bool {
     :withdraw(slot) => command is :withdraw(event, competitor, judge)
       and slot == Slot { event, competitor, judge }
     :panel(name, panel) => command is :panel(event, judges) and event == name and judges == panel
+    :rounds(_, _) => false
   }
 }
 
@@ -110,9 +111,10 @@ fn save(folder: Path, requested: Change) -> Text {
 
   store.Saved { change, meet } = store.commit(folder, requested)
   "saved\n" + match change {
-    :trim(event, _) | :panel(event, _) => report.event_table(event, meet.events[event])
+    :trim(event, _) | :panel(event, _) | :rounds(event, _) =>
+      report.event_table(event, meet.events[event])
     :record(slot, _) | :correct(slot, _) | :withdraw(slot) =>
-      report.competitor_table(slot.event, meet.events[slot.event], slot.competitor)
+      report.dive_table(slot.dive(), meet.events[slot.event])
   }
 }
 
@@ -128,6 +130,7 @@ fn show(folder: Path, only_event: Name?) -> Text {
 fn explain(refusal: Refusal) -> Text {
   match refusal {
     :no_event(name) => "there's no event called {name}; `trim` opens one"
+    :no_round(name, count) => "{name} has only {count.with_noun("round", "rounds")}"
     :no_mark(slot) => "{slot.judge} hasn't marked {slot.competitor} in {slot.event}"
     :already_marked(slot, score) =>
       "{slot.judge} already gave {slot.competitor} {score} in {slot.event}; `correct` changes it"
@@ -137,6 +140,7 @@ fn explain(refusal: Refusal) -> Text {
       "{slot.judge} isn't on the panel for {slot.event}, which is {panel.join(", ")}"
     :left_off_panel(slot) =>
       "that panel leaves out {slot.judge}, who has marked {slot.competitor} in {slot.event}"
+    :round_in_use(dive) => "round {dive.round} of {dive.event} can't be removed, since {dive.competitor} has a dive in it"
   }
 }
 

@@ -1,16 +1,19 @@
 // A meet's events and marks in memory, and the changes that the scorekeeper can make to them.
+import json { Json }
 import ./names
 import ./sheets { Score, Sheet, Trim }
 
 pub type Meet { pub readonly events: Map<Text, Event> = Map() }
 
-// A competitor has a sheet only while they have a mark.
+// A dive has a sheet only while it has a mark. They're in the order that they were entered.
 pub type Event {
   pub readonly trim: Trim,
-  pub readonly sheets: Map<Text, Sheet>,
+  pub readonly sheets: Map<(RoundNumber, Text), Sheet>,  // by round and competitor
   pub readonly panel: Panel? = none,
+  pub readonly round_count: RoundCount = 1,
 }
   claim every _, sheet in @sheets { sheet.trim == @trim and not sheet.marks.is_empty() }
+  claim every (round, _), _ in @sheets { round <= @round_count }
   claim every _, sheet in @sheets {
     every mark in sheet.marks { admits(@panel, mark.judge) }
   }
@@ -18,8 +21,20 @@ pub type Event {
 // The only judges who may mark an event.
 pub type Panel = List<Text> where not it.is_empty()
 
-// The place for one judge's mark for one competitor in one event.
-pub data Slot { event: Text, competitor: Text, judge: Text }
+pub type RoundCount = Int where 1 <= it <= 20
+pub type RoundNumber = Int where it >= 1
+
+// One competitor's turn in one round of one event.
+pub data Dive { event: Text, competitor: Text, round: RoundNumber }
+
+// The place for one judge's mark for one dive. Marks that were saved without a round are in the
+// first.
+pub data Slot { event: Text, competitor: Text, judge: Text, round: RoundNumber = 1 }
+pub Slot is Json { omits_defaults = true }
+
+pub fn Slot.dive(self) -> Dive {
+  Dive { event: @event, competitor: @competitor, round: @round }
+}
 
 pub type Change =
   | trim(event: Text, trim: Trim)  // This also opens the event, if it's new.
@@ -27,14 +42,17 @@ pub type Change =
   | correct(slot: Slot, score: Score)
   | withdraw(slot: Slot)  // This is for a mark that was entered in the wrong place.
   | panel(event: Text, panel: Panel)
+  | rounds(event: Text, count: RoundCount)
 
 pub type Refusal =
   | no_event(Text)
+  | no_round(event: Text, count: RoundCount)
   | no_mark(Slot)
   | already_marked(slot: Slot, score: Score)
   | twin_withdrawn(Slot)  // This mark has to be named exactly, since its twin was withdrawn.
   | not_on_panel(slot: Slot, panel: Panel)
   | left_off_panel(Slot)  // The new panel doesn't have this mark's judge.
+  | round_in_use(Dive)    // This dive's round would be removed.
 
 pub fn Meet.new() -> Meet {
   claim result.events.is_empty()
@@ -42,14 +60,12 @@ pub fn Meet.new() -> Meet {
   Meet {}
 }
 
-pub fn Meet.score_at(self, slot: Slot) -> Score? {
-  (try @events.get(slot.event)).score_for(slot.competitor, slot.judge)
-}
+pub fn Meet.score_at(self, slot: Slot) -> Score? { (try @events.get(slot.event)).score_for(slot) }
 
 pub fn Meet.panel_of(self, event: Str) -> Panel? { (try @events.get(event)).panel }
 
-fn Event.score_for(self, competitor: Str, judge: Str) -> Score? {
-  (try @sheets.get(competitor)).score_from(judge)
+fn Event.score_for(self, slot: Slot) -> Score? {
+  (try @sheets.get((slot.round, slot.competitor))).score_from(slot.judge)
 }
 
 // Making a change twice has the same effect as making it once, so it can be retried after a crash.
@@ -74,64 +90,91 @@ pub fn Meet.apply(edit self, change: Change) {
     }
   }
 
-  // Setting a panel changes no mark and no average.
-  claim if change is :panel(_, _) {
-    every event: Text, competitor: Text {
-      @sheet_of(event, competitor) == (old self).sheet_of(event, competitor)
+  claim if succeeds {
+    every name: Text {
+      @rounds_in(name) == rounds_after(change, name, (old self).rounds_in(name))
     }
   }
 
-  claim every event: Text, competitor: Text {
-    change.affects(event, competitor)
-      or @sheet_of(event, competitor) == (old self).sheet_of(event, competitor)
+  // Setting a panel or the rounds changes no mark and no average.
+  claim if change is :panel(_, _) | :rounds(_, _) {
+    every dive: Dive { @sheet_of(dive) == (old self).sheet_of(dive) }
+  }
+
+  // A change to one dive touches no other.
+  claim every dive: Dive {
+    change.affects(dive) or @sheet_of(dive) == (old self).sheet_of(dive)
   }
 
   claim if change is :trim(_, _) {
-    every event: Text, competitor: Text {
-      (@sheet_of(event, competitor) is none) == ((old self).sheet_of(event, competitor) is none)
+    every dive: Dive {
+      (@sheet_of(dive) is none) == ((old self).sheet_of(dive) is none)
     }
   }
 
   match change {
     :trim(name, trim) => @events.get_or_insert(name, Event { trim, sheets: Map() }).set_trim(trim)
     :record(slot, score) => {
-      edit event = @events.get(slot.event) else fail Refusal.no_event(slot.event)
+      edit event = @event_with_round(slot.event, slot.round)
       if event.panel is some(panel) and not names.is_among(slot.judge, panel) {
         fail Refusal.not_on_panel(slot, panel)
       }
 
-      if event.score_for(slot.competitor, slot.judge) is some(earlier) and earlier != score {
+      if event.score_for(slot) is some(earlier) and earlier != score {
         fail Refusal.already_marked(slot, earlier)
       }
 
-      event.set_score(slot.competitor, slot.judge, score)
+      event.set_score(slot, score)
     }
     :correct(slot, score) => {
-      edit event = @events.get(slot.event) else fail Refusal.no_event(slot.event)
-      if event.score_for(slot.competitor, slot.judge) is none { fail Refusal.no_mark(slot) }
-      event.set_score(slot.competitor, slot.judge, score)
+      edit event = @event_with_round(slot.event, slot.round)
+      if event.score_for(slot) is none { fail Refusal.no_mark(slot) }
+      event.set_score(slot, score)
     }
     :withdraw(slot) => {
-      edit event = @events.get(slot.event) else fail Refusal.no_event(slot.event)
-      if event.score_for(slot.competitor, slot.judge) is none { fail Refusal.no_mark(slot) }
-      event.remove_score(slot.competitor, slot.judge)
+      edit event = @event_with_round(slot.event, slot.round)
+      if event.score_for(slot) is none { fail Refusal.no_mark(slot) }
+      event.remove_score(slot)
     }
     :panel(name, panel) => {
       edit event = @events.get(name) else fail Refusal.no_event(name)
-      if event.mark_left_off(panel) is some((competitor, judge)) {
-        fail Refusal.left_off_panel(Slot { event: name, competitor, judge })
+      if event.mark_left_off(panel) is some((round, competitor, judge)) {
+        fail Refusal.left_off_panel(Slot { event: name, competitor, judge, round })
       }
 
       event.panel = panel
     }
+    :rounds(name, count) => {
+      edit event = @events.get(name) else fail Refusal.no_event(name)
+      if event.dive_after(count) is some((round, competitor)) {
+        fail Refusal.round_in_use(Dive { event: name, competitor, round })
+      }
+
+      event.round_count = count
+    }
   }
 }
 
-// Returns the competitor and the judge of a mark whose judge isn't on this panel.
-fn Event.mark_left_off(self, panel: Panel) -> (Text, Text)? {
-  for competitor, sheet in @sheets {
+fn Meet.event_with_round(self, name: Str, round: RoundNumber) -> edit Event fails Refusal {
+  edit event = @events.get(name) else fail Refusal.no_event(name)
+  if round > event.round_count { fail Refusal.no_round(name, event.round_count) }
+  event
+}
+
+// Returns the round, the competitor and the judge of a mark whose judge isn't on this panel.
+fn Event.mark_left_off(self, panel: Panel) -> (RoundNumber, Text, Text)? {
+  for (round, competitor), sheet in @sheets {
     mark = sheet.marks.first_where(each => not names.is_among(each.judge, panel)) else continue
-    return (competitor, mark.judge)
+    return (round, competitor, mark.judge)
+  }
+
+  none
+}
+
+// Returns the round and the competitor of a dive that's in a later round than this one.
+fn Event.dive_after(self, last_round: RoundNumber) -> (RoundNumber, Text)? {
+  for (round, competitor), _ in @sheets {
+    if round > last_round { return (round, competitor) }
   }
 
   none
@@ -139,61 +182,68 @@ fn Event.mark_left_off(self, panel: Panel) -> (Text, Text)? {
 
 fn Event.set_trim(edit self, trim: Trim) {
   claim @trim == trim
-  claim every competitor: Text, judge: Text {
-    @score_for(competitor, judge) == (old self).score_for(competitor, judge)
-  }
+  claim every slot: Slot { @score_for(slot) == (old self).score_for(slot) }
 
   @trim = trim
   for _, edit sheet in @sheets { sheet = sheet.with_trim(trim) }
 }
 
-fn Event.set_score(edit self, competitor: Str, judge: Str, score: Score) {
-  proved require admits(@panel, judge)
+fn Event.set_score(edit self, slot: Slot, score: Score) {
+  proved require admits(@panel, slot.judge), slot.round <= @round_count
 
-  edit sheet = @sheets.get_or_insert(competitor, Sheet(@trim))
-  sheet = sheet.with_score(judge, score)
+  edit sheet = @sheets.get_or_insert((slot.round, slot.competitor), Sheet(@trim))
+  sheet = sheet.with_score(slot.judge, score)
 }
 
-fn Event.remove_score(edit self, competitor: Str, judge: Str) {
-  require @sheets.has(competitor)
+fn Event.remove_score(edit self, slot: Slot) {
+  require @sheets.has((slot.round, slot.competitor))
 
-  rest = @sheets[competitor].with_score(judge, none)
+  key = (slot.round, slot.competitor)
+  rest = @sheets[key].with_score(slot.judge, none)
   if rest.marks.is_empty() {
-    @sheets.retain((name, _) => name != competitor)
+    @sheets.retain((other, _) => other != key)
   } else {
-    @sheets[competitor] = rest
+    @sheets[key] = rest
   }
 }
 
-pub spec fn Meet.sheet_of(self, event: Str, competitor: Str) -> Sheet? {
-  (try @events.get(event)).sheets.get(competitor)
+pub spec fn Meet.sheet_of(self, dive: Dive) -> Sheet? {
+  (try @events.get(dive.event)).sheets.get((dive.round, dive.competitor))
+}
+
+pub spec fn Meet.rounds_in(self, event: Str) -> RoundCount? { @events.get(event)?.round_count }
+
+spec fn Meet.has_round(self, event: Str, round: RoundNumber) -> Bool {
+  @rounds_in(event) is some(count) and round <= count
 }
 
 pub spec fn Change.event_name(self) -> Text {
   match self {
-    :trim(event, _) | :panel(event, _) => event
+    :trim(event, _) | :panel(event, _) | :rounds(event, _) => event
     :record(slot, _) | :correct(slot, _) | :withdraw(slot) => slot.event
   }
 }
 
-spec fn Change.affects(self, event: Str, competitor: Str) -> Bool {
+spec fn Change.affects(self, dive: Dive) -> Bool {
   match self {
-    :trim(named, _) => named == event
-    :record(slot, _) | :correct(slot, _) | :withdraw(slot) =>
-      slot.event == event and slot.competitor == competitor
-    :panel(_, _) => false
+    :trim(named, _) => named == dive.event
+    :record(slot, _) | :correct(slot, _) | :withdraw(slot) => slot.dive() == dive
+    :panel(_, _) | :rounds(_, _) => false
   }
 }
 
 spec fn is_allowed(meet: Meet, change: Change) -> Bool {
   match change {
     :trim(_, _) => true
-    :record(slot, score) => meet.events.has(slot.event)
+    :record(slot, score) => meet.has_round(slot.event, slot.round)
       and admits(meet.panel_of(slot.event), slot.judge)
       and (meet.score_at(slot) is none or meet.score_at(slot) == score)
     :correct(slot, _) | :withdraw(slot) => meet.score_at(slot) is not none
     :panel(event, panel) => meet.events.has(event) and every slot: Slot {
       if slot.event == event and meet.score_at(slot) is not none { admits(panel, slot.judge) }
+    }
+    :rounds(event, count) => meet.events.has(event) and every dive: Dive {
+      if dive.event == event and meet.sheet_of(dive) is not none { dive.round <= count }
     }
   }
 }
@@ -217,4 +267,13 @@ spec fn trim_after(change: Change, event: Text, before: Trim?) -> Trim? {
 
 spec fn panel_after(change: Change, event: Text, before: Panel?) -> Panel? {
   if change is :panel(named, panel) and named == event { panel } else { before }
+}
+
+// An event starts with one round.
+spec fn rounds_after(change: Change, event: Text, before: RoundCount?) -> RoundCount? {
+  match change {
+    :rounds(named, count) if named == event => count
+    :trim(named, _) if named == event and before is none => 1
+    else => before
+  }
 }

@@ -11,7 +11,7 @@ fn meet_with_marks() -> Meet {
   meet
 }
 
-fn Meet.anns_average(self) -> Score? { @events["3m"].sheets["Ann"].average }
+fn Meet.anns_average(self) -> Score? { @events["3m"].sheets[(1, "Ann")].average }
 
 test "a correction changes the average" {
   var meet = meet_with_marks()
@@ -72,4 +72,35 @@ test "a panel is only for its own event" {
   meet.apply(:panel("1m", ["z"]))
   meet.apply(:record(ann("d"), 8))
   expect meet.panel_of("3m") is none
+}
+
+fn in_round(round: RoundNumber, slot: Slot) -> Slot { Slot { ..slot, round } }
+
+test "each round has its own marks, and they share the trim and the panel" {
+  var meet = meet_with_marks()
+  meet.apply(:rounds("3m", 2))
+  second = in_round(2, ann("d"))
+  expect meet.apply(:correct(in_round(2, ann("a")), 9)) fails Refusal.no_mark(_)
+  meet.apply(:record(second, 9))
+  expect meet.anns_average() == 7 and meet.events["3m"].sheets[(2, "Ann")].average is none
+
+  meet.apply(:trim("3m", Trim { lowest: 0, highest: 0 }))
+  expect meet.anns_average() == 7.5 and meet.events["3m"].sheets[(2, "Ann")].average == 9
+  expect meet.apply(:panel("3m", ["a", "b", "c"])) fails Refusal.left_off_panel(second)
+}
+
+test "a mark needs its round, and a round that has a mark can't be removed" {
+  var meet = meet_with_marks()
+  third = in_round(3, ann("a"))
+  expect meet.apply(:rounds("1m", 3)) fails Refusal.no_event("1m")
+  expect meet.apply(:record(third, 9)) fails Refusal.no_round("3m", 1)
+
+  meet.apply(:rounds("3m", 4))
+  meet.apply(:record(third, 9))
+  meet.apply(:rounds("3m", 3))
+  expect meet.apply(:rounds("3m", each(1, 2))) fails Refusal.round_in_use(third.dive())
+
+  meet.apply(:withdraw(third))
+  meet.apply(:rounds("3m", 1))
+  expect meet == meet_with_marks()
 }

@@ -1,7 +1,7 @@
 // Matches typed names to the meet's, so that "ann" can't split Ann's marks over two rows, and "j1"
 // can't give J1 a second mark. The spelling that came first is the one that's kept.
 import unicode
-import ./meets { Change, Meet, Slot }
+import ./meets { Change, Dive, Meet, Slot }
 
 pub fn respell(meet: Meet, change: Change) -> Change {
   claim is_respelling(result, change)
@@ -21,6 +21,7 @@ pub fn respell(meet: Meet, change: Change) -> Change {
     :withdraw(slot) => :withdraw(respell_slot(meet, slot))
     :panel(event, panel) =>
       :panel(respell_event(meet, event), panel.map(judge => copy unicode.trim(judge)))
+    :rounds(event, count) => :rounds(respell_event(meet, event), count)
   }
 }
 
@@ -36,52 +37,80 @@ pub spec fn is_respelling(change: Change, typed: Change) -> Bool {
       and is_spelling(name, event)
       and kept.size == panel.size
       and every at, judge in panel { kept[at] == unicode.trim(judge) }
+    :rounds(event, count) =>
+      change is :rounds(name, kept) and is_spelling(name, event) and kept == count
   }
 }
 
 spec fn is_same_slot(slot: Slot, typed: Slot) -> Bool {
-  is_spelling(slot.event, typed.event)
-    and is_spelling(slot.competitor, typed.competitor)
-    and is_spelling(slot.judge, typed.judge)
+  is_same_dive(slot.dive(), typed.dive()) and is_spelling(slot.judge, typed.judge)
+}
+
+spec fn is_same_dive(dive: Dive, typed: Dive) -> Bool {
+  is_spelling(dive.event, typed.event)
+    and is_spelling(dive.competitor, typed.competitor)
+    and dive.round == typed.round
 }
 
 spec fn is_spelling(name: Str, typed: Str) -> Bool {
   name == unicode.trim(typed) or key(name) == key(unicode.trim(typed))
 }
 
-// No two events have matching names, nor two competitors in an event, nor two of a competitor's
-// judges.
+// No two events have matching names, nor two competitors in an event, whatever their rounds, nor
+// two of a dive's judges.
 pub spec fn has_distinct_names(meet: Meet) -> Bool {
   (every a: Text, b: Text {
     if meet.events.has(a) and meet.events.has(b) { not clash(a, b) }
   })
+    and (every a: Dive, b: Dive {
+      if meet.sheet_of(a) is not none and meet.sheet_of(b) is not none { not dives_clash(a, b) }
+    })
     and (every a: Slot, b: Slot {
-      if meet.score_at(a) is not none and meet.score_at(b) is not none { not slots_clash(a, b) }
+      if meet.score_at(a) is not none and meet.score_at(b) is not none { not judges_clash(a, b) }
     })
 }
 
 // These are two spellings of one name.
 spec fn clash(a: Str, b: Str) -> Bool { a != b and key(a) == key(b) }
 
-spec fn slots_clash(a: Slot, b: Slot) -> Bool {
-  a.event == b.event
-    and (clash(a.competitor, b.competitor)
-      or (a.competitor == b.competitor and clash(a.judge, b.judge)))
+spec fn dives_clash(a: Dive, b: Dive) -> Bool {
+  a.event == b.event and clash(a.competitor, b.competitor)
 }
+
+spec fn judges_clash(a: Slot, b: Slot) -> Bool { a.dive() == b.dive() and clash(a.judge, b.judge) }
 
 pub spec fn adds_no_second_spelling(meet: Meet, change: Change) -> Bool {
   if not has_distinct_names(meet) { return true }
   match change {
-    :trim(name, _) | :panel(name, _) => every other: Text {
+    :trim(name, _) | :panel(name, _) | :rounds(name, _) => every other: Text {
       if meet.events.has(other) { not clash(other, name) }
     }
-    :record(slot, _) | :correct(slot, _) | :withdraw(slot) => every other: Slot {
-      if meet.score_at(other) is not none { not slots_clash(other, slot) }
-    }
+    :record(slot, _) | :correct(slot, _) | :withdraw(slot) =>
+      competitor_fits(meet, slot.dive()) and judge_fits(meet, slot)
+  }
+}
+
+spec fn competitor_fits(meet: Meet, dive: Dive) -> Bool {
+  every other: Dive {
+    if meet.sheet_of(other) is not none { not dives_clash(other, dive) }
+  }
+}
+
+spec fn judge_fits(meet: Meet, slot: Slot) -> Bool {
+  every other: Slot {
+    if meet.score_at(other) is not none { not judges_clash(other, slot) }
   }
 }
 
 pub fn respell_event(meet: Meet, typed: Str) -> Text { spelling(meet.events.keys(), typed) }
+
+fn respell_dive(meet: Meet, typed: Dive) -> Dive {
+  claim is_same_dive(result, typed)
+  claim if has_distinct_names(meet) { competitor_fits(meet, result) }
+
+  event = respell_event(meet, typed.event)
+  Dive { ..typed, event, competitor: spelling(competitors_in(meet, event), typed.competitor) }
+}
 
 fn respell_slot(meet: Meet, typed: Slot) -> Slot {
   claim is_same_slot(result, typed)
@@ -90,52 +119,48 @@ fn respell_slot(meet: Meet, typed: Slot) -> Slot {
   }
 
   claim if has_distinct_names(meet) {
-    every other: Slot {
-      if meet.score_at(other) is not none { not slots_clash(other, result) }
-    }
+    competitor_fits(meet, result.dive()) and judge_fits(meet, result)
   }
 
-  event = respell_event(meet, typed.event)
-  competitor = spelling(competitors_in(meet, event), typed.competitor)
+  dive = respell_dive(meet, typed.dive())
 
   // A mark that's there keeps its judge's spelling, and a new one takes the panel's.
-  judges = judges_of(meet, event, competitor)
-  judge = spelling(judges, typed.judge)
-  if not judges.has(judge) and meet.panel_of(event) is some(panel) {
-    return Slot { event, competitor, judge: spelling(panel, typed.judge) }
+  judges = judges_of(meet, dive)
+  var judge = spelling(judges, typed.judge)
+  if not judges.has(judge) and meet.panel_of(dive.event) is some(panel) {
+    judge = spelling(panel, typed.judge)
   }
 
-  Slot { event, competitor, judge }
+  Slot { event: dive.event, competitor: dive.competitor, judge, round: dive.round }
 }
 
+// Returns the competitor of each of the event's dives, in all of its rounds.
 fn competitors_in(meet: Meet, event_name: Str) -> List<Text> {
-  claim every slot: Slot {
-    if slot.event == event_name and meet.score_at(slot) is not none { result.has(slot.competitor) }
+  claim every dive: Dive {
+    if dive.event == event_name and meet.sheet_of(dive) is not none { result.has(dive.competitor) }
   }
 
   claim every name in result {
-    any slot: Slot {
-      slot.event == event_name and slot.competitor == name and meet.score_at(slot) is not none
+    any dive: Dive {
+      dive.event == event_name and dive.competitor == name and meet.sheet_of(dive) is not none
     }
   }
 
   event = meet.events.get(event_name) else return []
-  prove every competitor, sheet in event.sheets {
-    meet.score_at(Slot { event: event_name, competitor, judge: sheet.marks[0].judge }) is not none
+  prove every (round, competitor), _ in event.sheets {
+    meet.sheet_of(Dive { event: event_name, competitor, round }) is not none
   }
 
-  event.sheets.keys()
+  event.sheets.map(((_, competitor), _) => copy competitor)
 }
 
-fn judges_of(meet: Meet, event_name: Str, competitor: Str) -> List<Text> {
+fn judges_of(meet: Meet, dive: Dive) -> List<Text> {
   claim every slot: Slot {
-    if slot.event == event_name and slot.competitor == competitor {
-      result.has(slot.judge) == (meet.score_at(slot) is not none)
-    }
+    if slot.dive() == dive { result.has(slot.judge) == (meet.score_at(slot) is not none) }
   }
 
-  event = meet.events.get(event_name) else return []
-  sheet = event.sheets.get(competitor) else return []
+  event = meet.events.get(dive.event) else return []
+  sheet = event.sheets.get((dive.round, dive.competitor)) else return []
 
   // The marks' own order moves with a correction, and which name matches first mustn't.
   sheet.marks.map(mark => mark.judge).sorted()
@@ -174,11 +199,12 @@ pub fn are_distinct(names: [Text]) -> Bool {
   Set.of(names.map(name => key(name))).size == names.size
 }
 
-// Whether these are two places in one event whose names match. Only an earlier version could have
+// Whether these are two places in one round whose names match. Only an earlier version could have
 // a mark in both at once.
 pub fn are_twins(a: Slot, b: Slot) -> Bool {
   a != b
     and a.event == b.event
+    and a.round == b.round
     and key(a.competitor) == key(b.competitor)
     and key(a.judge) == key(b.judge)
 }

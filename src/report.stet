@@ -1,6 +1,6 @@
 // The text that the scorekeeper reads.
 import unicode
-import ./meets { Event, Meet, Panel }
+import ./meets { Dive, Event, Meet, Panel, RoundNumber }
 import ./names
 import ./sheets { Sheet }
 
@@ -9,19 +9,29 @@ pub fn meet_table(meet: Meet) -> Text {
 }
 
 pub fn event_table(name: Str, event: Event) -> Text {
-  rows = event.sheets.map((competitor, sheet) => row(competitor, sheet, event.panel))
-  heading(name, event) + aligned(rows)
+  List.filled_by(event.round_count, at => round_table(name, event, at + 1)).join("\n")
 }
 
-// The event's table with only this competitor's row, if they have one.
-pub fn competitor_table(name: Str, event: Event, competitor: Str) -> Text {
-  sheet = event.sheets.get(competitor) else return heading(name, event)
-  heading(name, event) + aligned([row(competitor, sheet, event.panel)])
+fn round_table(name: Str, event: Event, round: RoundNumber) -> Text {
+  var rows = List<List<Text>>()
+  for (its_round, competitor), sheet in event.sheets {
+    if its_round == round { rows.push(row(competitor, sheet, event.panel)) }
+  }
+
+  heading(name, event, round) + aligned(rows)
 }
 
-fn heading(name: Str, event: Event) -> Text {
+// The round's table with only this dive's row, if it has one.
+pub fn dive_table(dive: Dive, event: Event) -> Text {
+  top = heading(dive.event, event, dive.round)
+  sheet = event.sheets.get((dive.round, dive.competitor)) else return top
+  top + aligned([row(dive.competitor, sheet, event.panel)])
+}
+
+fn heading(name: Str, event: Event, round: RoundNumber) -> Text {
+  which = if event.round_count > 1 { ", round {round} of {event.round_count}" } else { "" }
   panel = event.panel.map(judges => "; panel {judges.join(", ")}") else ""
-  "{name} (drops {event.trim.lowest} lowest, {event.trim.highest} highest{panel})\n"
+  "{name}{which} (drops {event.trim.lowest} lowest, {event.trim.highest} highest{panel})\n"
 }
 
 fn aligned(rows: [List<Text>]) -> Text { unicode.format_table(rows, [:left, :right]) }

@@ -6,16 +6,24 @@ part history
 
 import json { Json }
 import ./journal { JournalError }
-import ./meets { Change, Meet, Panel, Refusal, Slot }
+import ./meets { Change, Dive, Meet, Panel, Refusal, RoundCount, RoundNumber, Slot }
 import ./names
 import ./sheets { Score, Trim }
 
 data Entry { change: Change, averages: List<Average> }
 Entry is Json { is_saved = true }
 
-// A competitor's average in the event that was changed. It's none if they have too few marks.
-data Average { competitor: Text, average: Score? }
-Average is Json { writes_null = true }
+// A dive's average in the event that was changed. It's none if the dive has too few marks.
+data Average { competitor: Text, average: Score?, round: RoundNumber = 1 }
+
+Average is Json {
+  writes_null = true
+  omits_defaults = true
+}
+
+spec fn Average.dive(self, event: Text) -> Dive {
+  Dive { event, competitor: @competitor, round: @round }
+}
 
 // A committed line that this program wouldn't have written.
 pub data InvalidEntry { line_number: Int, reason: InvalidReason }
@@ -122,11 +130,9 @@ fn apply_and_encode(edit meet: Meet, change: Change) -> Text {
 
   // No average moves without being saved in this line.
   claim if succeeds {
-    every event: Text, competitor: Text {
-      if meet.sheet_of(event, competitor)?.average
-          != (old meet).sheet_of(event, competitor)?.average {
-        event == change.event_name()
-          and averages_after(meet, change).any(stored => stored.competitor == competitor)
+    every dive: Dive {
+      if meet.sheet_of(dive)?.average != (old meet).sheet_of(dive)?.average {
+        averages_after(meet, change).any(stored => stored.dive(change.event_name()) == dive)
       }
     }
   }
@@ -203,17 +209,17 @@ fn entry_for(meet: Meet, change: Change) -> Entry {
 
 // Returns each average that the change may have moved, from a meet in which it has been made.
 fn averages_after(meet: Meet, change: Change) -> List<Average> {
-  claim result.all_distinct(stored => stored.competitor)
-  claim every competitor: Text {
-    result.any(stored => stored.competitor == competitor) == match change {
-      :trim(event, _) => meet.sheet_of(event, competitor) is not none
-      :record(slot, _) | :correct(slot, _) | :withdraw(slot) => competitor == slot.competitor
-      :panel(_, _) => false
+  claim result.all_distinct(stored => (stored.round, stored.competitor))
+  claim every dive: Dive {
+    result.any(stored => stored.dive(change.event_name()) == dive) == match change {
+      :trim(event, _) => dive.event == event and meet.sheet_of(dive) is not none
+      :record(slot, _) | :correct(slot, _) | :withdraw(slot) => dive == slot.dive()
+      :panel(_, _) | :rounds(_, _) => false
     }
   }
 
   claim every stored in result {
-    match meet.sheet_of(change.event_name(), stored.competitor) {
+    match meet.sheet_of(stored.dive(change.event_name())) {
       some(sheet) => sheets.is_trimmed_average(
         stored.average,
         sheet.marks,
@@ -224,14 +230,15 @@ fn averages_after(meet: Meet, change: Change) -> List<Average> {
   }
 
   match change {
-    :trim(event, _) => meet.events[event].sheets.map((competitor, sheet) => Average {
+    :trim(event, _) => meet.events[event].sheets.map(((round, competitor), sheet) => Average {
       competitor,
       average: sheet.average,
+      round,
     })
     :record(slot, _) | :correct(slot, _) | :withdraw(slot) => {
-      sheet = meet.events[slot.event].sheets.get(slot.competitor)
-      [Average { competitor: slot.competitor, average: sheet?.average }]
+      sheet = meet.events[slot.event].sheets.get((slot.round, slot.competitor))
+      [Average { competitor: slot.competitor, average: sheet?.average, round: slot.round }]
     }
-    :panel(_, _) => []
+    :panel(_, _) | :rounds(_, _) => []
   }
 }

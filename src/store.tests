@@ -15,7 +15,7 @@ fn commit_two_marks() -> Meet {
 
 test "what was committed is what's loaded" {
   committed = commit_two_marks()
-  expect load("meet") == committed and committed.events["3m"].sheets["Ann"].average == 7.5
+  expect load("meet") == committed and committed.events["3m"].sheets[(1, "Ann")].average == 7.5
 }
 
 test "each line holds a change and the averages that it led to" {
@@ -31,6 +31,21 @@ test "each line holds a change and the averages that it led to" {
     `{"change":{"trim":["3m",{"lowest":0,"highest":0}]},`
       + `"averages":[{"competitor":"Ann","average":6.75}]}`,
     `{"change":{"panel":["3m",["B","a"]]},"averages":[]}`,
+  ]
+}
+
+test "a line names a dive's round unless it's the first" {
+  _ = commit_two_marks()
+  _ = commit("meet", :rounds("3M", 2))
+  _ = commit("meet", :record(Slot { ..ann("a"), competitor: "ANN", round: 2 }, 9))
+  saved = commit("meet", :trim("3m", Trim { lowest: 0, highest: 0 }))
+  expect load("meet") == saved.meet
+  expect io.read_text("meet/changes.jsonl").lines()[3..] == [
+    `{"change":{"rounds":["3m",2]},"averages":[]}`,
+    `{"change":{"record":[{"event":"3m","competitor":"Ann","judge":"a","round":2},9.00]},`
+      + `"averages":[{"competitor":"Ann","average":null,"round":2}]}`,
+    `{"change":{"trim":["3m",{"lowest":0,"highest":0}]},"averages":`
+      + `[{"competitor":"Ann","average":6.75},{"competitor":"Ann","average":9.00,"round":2}]}`,
   ]
 }
 
@@ -195,7 +210,7 @@ test "a correction that's made again doesn't move on to a second judge whose nam
   ])
   change = Change.correct(Place { competitor: :plain, judge: :padded }.slot(), 8)
   for _ in 0..2 {
-    expect commit("meet", change).meet.events["3m"].sheets["a"].average == 7.5
+    expect commit("meet", change).meet.events["3m"].sheets[(1, "a")].average == 7.5
   }
 }
 
