@@ -4,7 +4,7 @@ import io
 import system
 import unicode
 import ./journal { JournalError }
-import ./meets { Change, Refusal, Slot }
+import ./meets { Change, Dive, Refusal, RoundCount, RoundNumber, Slot }
 import ./names
 import ./report
 import ./sheets { Count, Score, Trim }
@@ -20,16 +20,52 @@ data Options { meet: cli.File, command: Command }
 Options is cli.Cli { meet as "MEET", command as "COMMAND" }
 
 type Command =
-  | trim(event: Name, TrimOptions)  // open an event, or change how many marks it drops
-  | panel(event: Name, judge: Judges)  // list the only judges who may mark an event
-  | record(event: Name, competitor: Name, judge: Name, mark: TypedScore)  // enter a judge's mark
-  | correct(event: Name, competitor: Name, judge: Name, mark: TypedScore)  // replace a mark
-  | withdraw(event: SavedName, competitor: SavedName, judge: SavedName)  // remove a mark
+  | trim(event: Name, TrimOptions)      // open an event, or change how many marks it drops
+  | panel(event: Name, judge: Judges)   // list the only judges who may mark an event
+  | rounds(event: Name, n: RoundCount)  // set how many rounds an event has
+  // enter a judge's mark
+  | record(event: Name, competitor: Name, judge: Name, mark: TypedScore, DiveOptions)
+  // replace a mark
+  | correct(event: Name, competitor: Name, judge: Name, mark: TypedScore, DiveOptions)
+  // remove a mark
+  | withdraw(event: SavedName, competitor: SavedName, judge: SavedName, DiveOptions)
   | show(event: Name?)  // print the averages, with dropped marks in parentheses
 
 data TrimOptions {
   lowest: Count,   // drop the N lowest marks
   highest: Count,  // drop the N highest marks
+}
+
+data DiveOptions {
+  round: TypedRound?,  // the dive's round, which is needed if the event has several
+}
+
+DiveOptions is cli.Cli { round as "--round R" }
+
+data TypedRound { number: RoundNumber }
+
+TypedRound is Shown {
+  fn text(self) -> Text { "{@number}" }
+}
+
+TypedRound is FromText {
+  misfit = "must be a whole number from 1 up"
+
+  fn read(text: Str) -> TypedRound? {
+    digits = text.trim_prefix("+")
+    if digits.is_empty() or not digits.bytes.all(byte => byte.is_digit()) { return none }
+
+    // A number that's too large for an Int is well formed, and is past any event's last round.
+    TypedRound { number: try RoundNumber.of(digits.to_int() else Int.max_value()) }
+  }
+}
+
+fn Command.typed_round(self) -> RoundNumber? {
+  match self {
+    :record(_, _, _, _, options) | :correct(_, _, _, _, options) | :withdraw(_, _, _, options) =>
+      options.round?.number
+    :trim(_, _) | :panel(_, _) | :rounds(_, _) | :show(_) => none
+  }
 }
 
 // Higher marks were once accepted, and one that was saved still has to load and count.
@@ -58,8 +94,13 @@ fn run(folder: Path, command: Command) -> Text {
   claim if succeeds and command is not :show(_) { save returned _ }
   claim if command is :show(_) { save never called }
   claim save.calls.size <= 1
-  claim before save(saved_in, change) { saved_in == folder and asks_for(command, change) }
-  claim before save(_, change) {
+  claim before save(saved_in, change, is_assumed) {
+    saved_in == folder
+      and asks_for(command, change)
+      and is_assumed == (command.typed_round() is none)
+  }
+
+  claim before save(_, change, _) {
     if change is :record(_, score) | :correct(_, score) { 0 <= score <= 10 }
   }
 
@@ -67,18 +108,20 @@ fn run(folder: Path, command: Command) -> Text {
     from == folder and command is :show(typed) and event == typed
   }
 
-  match command {
-    :trim(event, options) =>
-      save(folder, :trim(event, Trim { lowest: options.lowest, highest: options.highest }))
-    :panel(event, judges) => save(folder, :panel(event, judges))
-    :record(event, competitor, judge, mark) =>
-      save(folder, :record(Slot { event, competitor, judge }, mark))
-    :correct(event, competitor, judge, mark) =>
-      save(folder, :correct(Slot { event, competitor, judge }, mark))
-    :withdraw(event, competitor, judge) =>
-      save(folder, :withdraw(Slot { event, competitor, judge }))
-    :show(event) => show(folder, event)
+  round = command.typed_round() else 1
+  change: Change = match command {
+    :trim(event, options) => :trim(event, Trim { lowest: options.lowest, highest: options.highest })
+    :panel(event, judges) => :panel(event, judges)
+    :rounds(event, count) => :rounds(event, count)
+    :record(event, competitor, judge, mark, _) =>
+      :record(Slot { event, competitor, judge, round }, mark)
+    :correct(event, competitor, judge, mark, _) =>
+      :correct(Slot { event, competitor, judge, round }, mark)
+    :withdraw(event, competitor, judge, _) => :withdraw(Slot { event, competitor, judge, round })
+    :show(event) => return show(folder, event)
   }
+
+  save(folder, change, is_round_assumed: command.typed_round() is none)
 }
 
 spec fn asks_for(command: Command, change: Change) -> Bool {
@@ -87,29 +130,31 @@ spec fn asks_for(command: Command, change: Change) -> Bool {
       and event == name
       and options.lowest == trim.lowest
       and options.highest == trim.highest
-    :record(slot, score) => command is :record(event, competitor, judge, mark)
-      and slot == Slot { event, competitor, judge }
+    :record(slot, score) => command is :record(event, competitor, judge, mark, options)
+      and slot == Slot { event, competitor, judge, round: round_meant(options) }
       and score == mark
-    :correct(slot, score) => command is :correct(event, competitor, judge, mark)
-      and slot == Slot { event, competitor, judge }
+    :correct(slot, score) => command is :correct(event, competitor, judge, mark, options)
+      and slot == Slot { event, competitor, judge, round: round_meant(options) }
       and score == mark
-    :withdraw(slot) => command is :withdraw(event, competitor, judge)
-      and slot == Slot { event, competitor, judge }
+    :withdraw(slot) => command is :withdraw(event, competitor, judge, options)
+      and slot == Slot { event, competitor, judge, round: round_meant(options) }
     :panel(name, panel) => command is :panel(event, judges) and event == name and judges == panel
-    :rounds(_, _) => false
+    :rounds(name, count) => command is :rounds(event, n) and event == name and n == count
   }
 }
 
-fn save(folder: Path, requested: Change) -> Text {
+spec fn round_meant(options: DiveOptions) -> RoundNumber { options.round?.number else 1 }
+
+fn save(folder: Path, requested: Change, is_round_assumed: Bool) -> Text {
   claim if succeeds {
-    any store.commit(saved_in, committed) returned _ {
-      saved_in == folder and committed == requested
+    any store.commit(saved_in, committed, is_assumed) returned _ {
+      saved_in == folder and committed == requested and is_assumed == is_round_assumed
     }
   }
 
   claim store.commit.calls.size <= 1
 
-  store.Saved { change, meet } = store.commit(folder, requested)
+  store.Saved { change, meet } = store.commit(folder, requested, is_round_assumed)
   "saved\n" + match change {
     :trim(event, _) | :panel(event, _) | :rounds(event, _) =>
       report.event_table(event, meet.events[event])
@@ -127,21 +172,30 @@ fn show(folder: Path, only_event: Name?) -> Text {
   report.event_table(name, meet.events.get(name) else fail Refusal.no_event(name))
 }
 
-fn explain(refusal: Refusal) -> Text {
+fn explain(refusal: Refusal, typed_round: RoundNumber?) -> Text {
   match refusal {
     :no_event(name) => "there's no event called {name}; `trim` opens one"
     :no_round(name, count) => "{name} has only {count.with_noun("round", "rounds")}"
-    :no_mark(slot) => "{slot.judge} hasn't marked {slot.competitor} in {slot.event}"
-    :already_marked(slot, score) =>
-      "{slot.judge} already gave {slot.competitor} {score} in {slot.event}; `correct` changes it"
+    :round_needed(name, count) => "{name} has {count} rounds; `--round` says which one"
+    :no_mark(slot) =>
+      "{slot.judge} hasn't marked {slot.competitor} in " + occasion(slot.dive(), typed_round)
+    :already_marked(slot, score) => "{slot.judge} already gave {slot.competitor} {score} in "
+      + "{occasion(slot.dive(), typed_round)}; `correct` changes it"
     :twin_withdrawn(slot) => "a mark with matching names has already been withdrawn; to withdraw "
-      + "{slot.judge}'s for {slot.competitor} in {slot.event} too, copy its names from `show`"
+      + "{slot.judge}'s for {slot.competitor} in {occasion(slot.dive(), typed_round)} too, "
+      + "copy its names from `show`"
     :not_on_panel(slot, panel) =>
       "{slot.judge} isn't on the panel for {slot.event}, which is {panel.join(", ")}"
-    :left_off_panel(slot) =>
-      "that panel leaves out {slot.judge}, who has marked {slot.competitor} in {slot.event}"
-    :round_in_use(dive) => "round {dive.round} of {dive.event} can't be removed, since {dive.competitor} has a dive in it"
+    :left_off_panel(slot) => "that panel leaves out {slot.judge}, who has marked "
+      + "{slot.competitor} in {occasion(slot.dive(), typed_round)}"
+    :round_in_use(dive) => "round {dive.round} of {dive.event} can't be removed, "
+      + "since {dive.competitor} has a dive in it"
   }
+}
+
+fn occasion(dive: Dive, typed_round: RoundNumber?) -> Text {
+  if dive.round == 1 and typed_round is none { return dive.event }
+  "round {dive.round} of {dive.event}"
 }
 
 // A mark such as 10.001 is refused before its range is checked, and the limit still has to be
@@ -169,7 +223,7 @@ fn main() -> u8 {
   meet = options.meet.text()
   output = run(options.meet.path(), options.command) catch e {
     return match e {
-      Refusal(refusal) => complain(exit_refused, explain(refusal))
+      Refusal(refusal) => complain(exit_refused, explain(refusal, options.command.typed_round()))
       JournalError(:no_journal) =>
         complain(exit_refused, "there's no meet in {meet}; `trim` starts one")
       JournalError(damage) => complain(exit_storage_failed, "{meet} is damaged: {damage.message}")

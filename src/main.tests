@@ -223,6 +223,66 @@ test "a panel with no judge, a bad name or two that match is a usage error" with
   })
 }
 
+fn round_heading(round: Int, count: Int) -> Text {
+  "3m, round {round} of {count} (drops 1 lowest, 1 highest)\n"
+}
+
+test "each round has its own table, in the order that it was entered" with scenarios {
+  first = round_heading(1, 3) + "Ann  7.00  (J2=6.00)  J1=7.00  (J3=9.50)\n\n"
+  with_meet(() => {
+    expect scores("rounds 3M 3").stdout
+      == "saved\n{first}{round_heading(2, 3)}\n{round_heading(3, 3)}"
+    expect scores("record 3m 'Bo Li' J1 8 --round 3").exit_code == 0
+    expect scores("record 3m ANN J1 5 --round 3").stdout
+      == "saved\n{round_heading(3, 3)}Ann  no average yet  J1=5.00\n"
+    expect scores("show").stdout
+      == "{first}{round_heading(2, 3)}\n{round_heading(3, 3)}"
+        + "Bo Li  no average yet  J1=8.00\n"
+        + "Ann    no average yet  J1=5.00\n"
+  })
+}
+
+test "a dive's round has to be one of its event's, and be named if there are several"
+    with scenarios {
+  command = each("record 3m Ann J4 8", "correct 3m Ann J1 8", "withdraw 3m Ann J1")
+  with_meet(() => {
+    expect scores("{command} --round 2") == refusal("3m has only 1 round")
+    expect scores("rounds 3m 2").exit_code == 0
+    log = read_file("meet/changes.jsonl")
+    expect scores(command) == refusal("3m has 2 rounds; `--round` says which one")
+    for round in ["3", "21", "9".repeat(50)] {
+      expect scores("{command} --round {round}") == refusal("3m has only 2 rounds")
+    }
+
+    for round in ["0", "-1", "1.5", "1e0", "two", "''", "-" + "9".repeat(50)] {
+      expect scores("{command} --round {round}").exit_code == 2
+    }
+
+    expect read_file("meet/changes.jsonl") == log
+    expect scores("{command} --round 1").stdout.starts_with("saved\n" + round_heading(1, 2))
+  })
+}
+
+test "an event has 1 to 20 rounds, and only empty ones can be removed" with scenarios {
+  with_meet(() => {
+    before = scores("show").stdout
+    for count in ["0", "21", "-1", "2.5", "two", ""] {
+      expect scores("rounds 3m {count}").exit_code == 2
+    }
+
+    expect scores("rounds 1m 2") == refusal("there's no event called 1m; `trim` opens one")
+    expect run_command("meat rounds 3m 2") == refusal("there's no meet in meat; `trim` starts one")
+    for command in ["rounds 3m 20", "record 3m Bo J1 8 --round 20", "rounds 3m 20"] {
+      expect scores(command).exit_code == 0
+    }
+
+    expect scores("rounds 3m 19")
+      == refusal("round 20 of 3m can't be removed, since Bo has a dive in it")
+    expect scores("withdraw 3m Bo J1 --round 20").stdout == "saved\n" + round_heading(20, 20)
+    expect scores("rounds 3m 1").stdout == "saved\n" + before
+  })
+}
+
 test "a name that shows as nothing is a usage error" with scenarios {
   name = each("\u{200b}", " \u{feff}\u{a0}\u{2060}", "\u{ad}", "\u{3164}", "\u{2800}", "\u{301}")
   with_meet(() => {
@@ -446,6 +506,38 @@ test "panels agree with the model, however the marks, the panel and later steps 
   check_against_model(spelled(opening, first) + spelled(panels, second) + spelled(later, first))
 }
 
+const first_dive = Row { ..first_row, round: 1 }
+const second_dive = Row { ..first_row, round: 2 }
+
+test "the commands agree with the model in an event with rounds" (steps: List<(Step, Spellings)>)
+    with scenarios {
+  var opening: List<Step> = [:trim(false, 1, 0), :rounds(false, 2)]
+  for judge in 0..2 {
+    opening.push(:record(first_dive, judge, 16 - judge))
+    opening.push(:record(second_dive, judge, 13 + judge))
+  }
+
+  check_against_model(spelled(opening, :lower) + steps)
+}
+
+test "rounds agree with the model for every two spellings" with scenarios {
+  (first, second) = (each(Spelling.all), each(Spelling.all))
+  opening: List<Step> = [:trim(false, 0, 0), :rounds(false, 3), :record(second_dive, 1, 12)]
+  later: List<Step> = [
+    :record(first_row, 0, 14),
+    :record(first_dive, 0, 14),
+    :record(second_dive, 1, 13),
+    :correct(first_dive, 1, 13),
+    :panel(false, Set.of([0])),
+    :rounds(false, 1),
+    :withdraw(second_dive, 1),
+    :rounds(false, 1),
+    :withdraw(first_dive, 0),
+    :record(first_row, 0, 14),
+  ]
+  check_against_model(spelled(opening, first) + spelled(later, second))
+}
+
 fn spelled(steps: [Step], spelling: Spelling) -> List<(Step, Spellings)> {
   steps.map(step => (step, Spellings { event: spelling, competitor: spelling, judge: spelling }))
 }
@@ -459,6 +551,7 @@ table Sample | arguments: Str {
   correct    | "meet correct 3m Ann J1 5"
   withdraw   | "meet withdraw 3m Ann J1"
   panel      | "meet panel 3m J1 J2 J3"
+  rounds     | "meet rounds 3m 2"
   show       | "meet show"
 }
 
@@ -472,7 +565,8 @@ fn check_survives_faults(arguments: Str) {
 
 test "whatever fails, a change and its averages are saved together or not at all" with scenarios {
   set_time_limit(120s)
-  sample = each(Sample.retrim, Sample.record, Sample.correct, Sample.withdraw, Sample.panel)
+  sample =
+    each(Sample.retrim, Sample.record, Sample.correct, Sample.withdraw, Sample.panel, Sample.rounds)
   with_meet(() => check_survives_faults(sample.arguments))
 }
 
@@ -513,6 +607,17 @@ test "a panel and a mark that it leaves out are never both saved, whatever fails
     expect shown.exit_code == 0 and not (has_panel and has_mark)
     expect has_panel or not results[0].stdout.starts_with("saved")
     expect has_mark or not results[1].stdout.starts_with("saved")
+  })
+}
+
+test "a change to the rounds and a mark that it would refuse take turns" with scenarios {
+  (count, first, second) = each(
+    (1, "rounds 3m 2", "record 3m Ann J4 8"),
+    (2, "rounds 3m 1", "record 3m Ann J4 8 --round 2"),
+  )
+  with_meet(() => {
+    expect scores("rounds 3m {count}").exit_code == 0
+    check_concurrent("meet {first}", "meet {second}", reads: ["meet show"])
   })
 }
 

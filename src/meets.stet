@@ -44,9 +44,18 @@ pub type Change =
   | panel(event: Text, panel: Panel)
   | rounds(event: Text, count: RoundCount)
 
+// The dive that's changed, unless the change is to a whole event.
+pub fn Change.dive(self) -> Dive? {
+  match self {
+    :trim(_, _) | :panel(_, _) | :rounds(_, _) => none
+    :record(slot, _) | :correct(slot, _) | :withdraw(slot) => slot.dive()
+  }
+}
+
 pub type Refusal =
   | no_event(Text)
   | no_round(event: Text, count: RoundCount)
+  | round_needed(event: Text, count: RoundCount)  // The command didn't say which round.
   | no_mark(Slot)
   | already_marked(slot: Slot, score: Score)
   | twin_withdrawn(Slot)  // This mark has to be named exactly, since its twin was withdrawn.

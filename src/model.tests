@@ -4,7 +4,15 @@
 type Small = Int where 0 <= it <= 2
 type HalfPoints = Int where 12 <= it <= 21  // The last is over the limit.
 type Judge = Int where 0 <= it <= 4
-pub data Row { event: Bool, competitor: Bool }
+type Rounds = Int where 1 <= it <= 3
+
+// A round of 0 stands for leaving out `--round`.
+pub data Row { event: Bool, competitor: Bool, round: Small = 0 }
+
+// The row as the model keeps it.
+fn Row.dive(self) -> Row {
+  if @round == 0 { Row { ..self, round: 1 } } else { self }
+}
 
 pub type Step =
   | trim(event: Bool, lowest: Small, highest: Small)
@@ -12,6 +20,7 @@ pub type Step =
   | correct(row: Row, judge: Judge, half_points: HalfPoints)
   | withdraw(row: Row, judge: Judge)
   | panel(event: Bool, judges: Set<Judge>)
+  | rounds(event: Bool, count: Rounds)
 
 // How each of a step's names is typed.
 pub data Spellings {
@@ -46,22 +55,24 @@ pub fn Step.arguments(self, spellings: Spellings) -> Text {
     :withdraw(row, judge) => "withdraw {spellings.words(row, judge)}"
     :panel(event, judges) => "panel {spellings.event.typed("e{event}")} "
       + judges.map(judge => spellings.judge.typed("j{judge}")).join(" ")
+    :rounds(event, count) => "rounds {spellings.event.typed("e{event}")} {count}"
   }
 }
 
 fn Spellings.words(self, row: Row, judge: Int) -> Text {
-  [
-    @event.typed("e{row.event}"),
-    @competitor.typed("c{row.competitor}"),
-    @judge.typed("j{judge}"),
-  ].join(" ")
+  "{@dive_words(row)} {@judge.typed("j{judge}")}"
+}
+
+fn Spellings.dive_words(self, row: Row) -> Text {
+  names = "{@event.typed("e{row.event}")} {@competitor.typed("c{row.competitor}")}"
+  if row.round == 0 { names } else { "{names} --round {row.round}" }
 }
 
 fn points(hundredths: Int) -> Text { "{hundredths / 100}.{(hundredths % 100).zero_pad(2)}" }
 
 // Everything is found by its number, so the model never has to match names.
 pub data Model { events: Map<Bool, ModelEvent> = Map(), rows: Map<Row, ModelRow> = Map() }
-pub data ModelEvent { name: Text, lowest: Int, highest: Int, panel: Map<Int, Text> }
+pub data ModelEvent { name: Text, lowest: Int, highest: Int, panel: Map<Int, Text>, rounds: Int }
 pub data ModelRow { name: Text, marks: Map<Int, ModelMark> = Map() }
 pub data ModelMark { judge: Text, hundredths: Int }
 
@@ -74,22 +85,23 @@ pub fn Model.follow(edit self, step: Step, spellings: Spellings) -> Text {
     :trim(event, lowest, highest) => {
       name = @events.get(event)?.name else spellings.event.kept("e{event}")
       panel = @events.get(event)?.panel else Map()
-      @events[event] = ModelEvent { name, lowest, highest, panel }
+      rounds = @events.get(event)?.rounds else 1
+      @events[event] = ModelEvent { name, lowest, highest, panel, rounds }
       "saved\n" + @shown_event(event)
     }
     :record(row, judge, halves) => {
       check_limit(halves)
-      @check_event(row.event, spellings)
+      @check_round(row, spellings)
       @check_on_panel(row.event, judge, spellings)
-      first_row = ModelRow { name: spellings.competitor.kept("c{row.competitor}") }
+      first_row = ModelRow { name: @competitor(row, spellings) }
       first_mark = ModelMark { judge: @new_judge(row, judge, spellings), hundredths: halves * 50 }
-      _ = @rows.get_or_insert(row, first_row).marks.get_or_insert(judge, first_mark)
+      _ = @rows.get_or_insert(row.dive(), first_row).marks.get_or_insert(judge, first_mark)
 
-      mark = @rows[row].marks[judge]
+      mark = @rows[row.dive()].marks[judge]
       if mark.hundredths != halves * 50 {
         fail Complaint {
-          message: "{mark.judge} already gave {@rows[row].name} {points(mark.hundredths)} "
-            + "in {@events[row.event].name}; `correct` changes it",
+          message: "{mark.judge} already gave {first_row.name} {points(mark.hundredths)} "
+            + "in {@occasion(row)}; `correct` changes it",
         }
       }
 
@@ -98,12 +110,12 @@ pub fn Model.follow(edit self, step: Step, spellings: Spellings) -> Text {
     :correct(row, judge, halves) => {
       check_limit(halves)
       @check_mark(row, judge, spellings)
-      @rows[row].marks[judge].hundredths = halves * 50
+      @rows[row.dive()].marks[judge].hundredths = halves * 50
       @receipt(row)
     }
     :withdraw(row, judge) => {
       @check_mark(row, judge, spellings)
-      _ = @rows[row].marks.swap_remove(judge)
+      _ = @rows[row.dive()].marks.swap_remove(judge)
       @rows.retain((_, kept) => not kept.marks.is_empty())
       @receipt(row)
     }
@@ -113,7 +125,33 @@ pub fn Model.follow(edit self, step: Step, spellings: Spellings) -> Text {
         Map.of(judges.keys(), judge => (judge, spellings.judge.kept("j{judge}")))
       "saved\n" + @shown_event(event)
     }
+    :rounds(event, count) => {
+      @check_event(event, spellings)
+      for row, found in @rows {
+        if row.event != event or row.round <= count { continue }
+        fail Complaint {
+          message: "{@occasion(row)} can't be removed, since {found.name} has a dive in it",
+        }
+      }
+
+      @events[event].rounds = count
+      "saved\n" + @shown_event(event)
+    }
   }
+}
+
+// The name that they have in any round of the event, or else the one that was typed.
+fn Model.competitor(self, row: Row, spellings: Spellings) -> Text {
+  for other, found in @rows {
+    if other.event == row.event and other.competitor == row.competitor { return found.name }
+  }
+
+  spellings.competitor.kept("c{row.competitor}")
+}
+
+fn Model.occasion(self, row: Row) -> Text {
+  name = @events[row.event].name
+  if row.round == 0 { name } else { "round {row.round} of {name}" }
 }
 
 // The judge's name, for a row that they haven't marked.
@@ -143,7 +181,7 @@ fn Model.check_panel(self, event: Bool, judges: Set<Judge>, spellings: Spellings
     if left_out.values().min_by(mark => (mark.hundredths, mark.judge[..])) is some(mark) {
       fail Complaint {
         message: "that panel leaves out {mark.judge}, who has marked {found.name} "
-          + "in {@events[event].name}",
+          + "in {if row.round == 1 { @events[event].name } else { @occasion(row) }}",
       }
     }
   }
@@ -163,27 +201,52 @@ fn Model.check_event(self, event: Bool, spellings: Spellings) {
   fail Complaint { message: "there's no event called {name}; `trim` opens one" }
 }
 
-fn Model.check_mark(self, row: Row, judge: Int, spellings: Spellings) {
+fn Model.check_round(self, row: Row, spellings: Spellings) {
   @check_event(row.event, spellings)
-  if @rows.get(row) is some(found) and found.marks.has(judge) { return }
-  competitor = @rows.get(row)?.name else spellings.competitor.kept("c{row.competitor}")
-  judge_name = @new_judge(row, judge, spellings)
-  fail Complaint { message: "{judge_name} hasn't marked {competitor} in {@events[row.event].name}" }
+  event = @events[row.event]
+  if row.round == 0 and event.rounds > 1 {
+    fail Complaint { message: "{event.name} has {event.rounds} rounds; `--round` says which one" }
+  }
+
+  // No step names a round past the second.
+  if row.round > event.rounds { fail Complaint { message: "{event.name} has only 1 round" } }
 }
 
-fn Model.receipt(self, row: Row) -> Text { "saved\n" + @heading(row.event) + @shown_row(row) }
+fn Model.check_mark(self, row: Row, judge: Int, spellings: Spellings) {
+  @check_round(row, spellings)
+  if @rows.get(row.dive()) is some(found) and found.marks.has(judge) { return }
+  judge_name = @new_judge(row, judge, spellings)
+  fail Complaint {
+    message: "{judge_name} hasn't marked {@competitor(row, spellings)} in {@occasion(row)}",
+  }
+}
+
+fn Model.receipt(self, row: Row) -> Text {
+  "saved\n" + @heading(row.event, row.dive().round) + @shown_row(row.dive())
+}
 
 // What `show` prints, apart from its spacing.
 pub fn Model.shown(self) -> Text { @events.keys().map(event => @shown_event(event)).join("\n") }
 
 fn Model.shown_event(self, event: Bool) -> Text {
-  rows = @rows.keys().filter(row => row.event == event)
-  @heading(event) + rows.map(row => @shown_row(row)).join("")
+  var tables = List<Text>()
+  for round in 1..=@events[event].rounds {
+    rows = @rows.keys().filter(row => row.event == event and row.round == round)
+    tables.push(@heading(event, round) + rows.map(row => @shown_row(row)).join(""))
+  }
+
+  tables.join("\n")
 }
 
-fn Model.heading(self, number: Bool) -> Text {
+fn Model.heading(self, number: Bool, round: Int) -> Text {
   event = @events[number]
-  start = "{event.name} (drops {event.lowest} lowest, {event.highest} highest"
+  title = if event.rounds == 1 {
+    event.name
+  } else {
+    "{event.name}, round {round} of {event.rounds}"
+  }
+
+  start = "{title} (drops {event.lowest} lowest, {event.highest} highest"
   if event.panel.is_empty() { return start + ")\n" }
   start + "; panel {event.panel.values().join(", ")})\n"
 }

@@ -48,10 +48,15 @@ pub fn load(folder: Path) -> Meet {
 // A change as it was saved, with its names spelled the meet's way, and the meet with it made.
 pub data Saved { change: Change, meet: Meet }
 
-// The change is durable when this returns.
-pub fn commit(folder: Path, requested: Change) -> Saved {
+// The change is durable when this returns. If its round was only assumed, its event has to have no
+// other. That's checked here, under the lock, since another command may be adding rounds.
+pub fn commit(folder: Path, requested: Change, is_round_assumed: Bool = false) -> Saved {
   claim if succeeds { journal.Writer.append returned _ }
   claim if succeeds { names.is_respelling(result.change, requested) }
+  claim if succeeds and is_round_assumed and result.change.dive() is some(dive) {
+    result.meet.rounds_in(dive.event) == 1
+  }
+
   claim if succeeds {
     last replay returned loaded
       and (not names.has_distinct_names(loaded) or names.has_distinct_names(result.meet))
@@ -87,6 +92,7 @@ pub fn commit(folder: Path, requested: Change) -> Saved {
 
   var meet = replay(lines)
   change = names.respell(meet, requested)
+  if is_round_assumed and change.dive() is some(dive) { check_one_round(meet, dive.event) }
   if change is :withdraw(slot) and change != requested and has_outlived_twin(lines, slot) {
     fail Refusal.twin_withdrawn(slot)
   }
@@ -96,6 +102,12 @@ pub fn commit(folder: Path, requested: Change) -> Saved {
   writer.append(new_line)
   proof one_more_line(lines, earlier, new_line.bytes, entry_for(meet, change), meet)
   Saved { change, meet }
+}
+
+fn check_one_round(meet: Meet, name: Str) {
+  if meet.events.get(name) is some(event) and event.round_count > 1 {
+    fail Refusal.round_needed(name, event.round_count)
+  }
 }
 
 // Whether the slot has a mark that was already there when its twin was withdrawn. That withdrawal's
