@@ -44,11 +44,12 @@ fn followed(take meet: Meet, entry: Entry) -> Meet? {
   meet
 }
 
-// Each mark, trim, panel and number of rounds is what the last change to name it made it, so none
-// is lost or invented.
+// Each mark, difficulty, trim, panel and number of rounds is what the last change to name it made
+// it, so none is lost or invented.
 pub proof fn last_change_stands(entries: [Entry]) {
   claim if meet_after(entries) is some(meet) {
     (every slot: Slot { meet.score_at(slot) == latest_score(entries, slot) })
+      and (every dive: Dive { meet.difficulty_of(dive) == latest_difficulty(entries, dive) })
       and (every event: Text { meet.events.get(event)?.trim == latest_trim(entries, event) })
       and (every event: Text { meet.panel_of(event) == latest_panel(entries, event) })
       and every event: Text {
@@ -64,6 +65,13 @@ spec fn latest_score(entries: [Entry], slot: Slot) -> Score? {
     :record(named, score) | :correct(named, score) if named == slot => score
     :withdraw(named) if named == slot => none
     else => latest_score(entries[..entries.size - 1], slot)
+  }
+}
+
+spec fn latest_difficulty(entries: [Entry], dive: Dive) -> Difficulty? {
+  match (try entries.last()).change {
+    :difficulty(named, difficulty) if named == dive => difficulty
+    else => latest_difficulty(entries[..entries.size - 1], dive)
   }
 }
 

@@ -140,6 +140,7 @@ spec fn asks_for(command: Command, change: Change) -> Bool {
       and slot == Slot { event, competitor, judge, round: round_meant(options) }
     :panel(name, panel) => command is :panel(event, judges) and event == name and judges == panel
     :rounds(name, count) => command is :rounds(event, n) and event == name and n == count
+    :difficulty(_, _) => false
   }
 }
 
@@ -160,6 +161,7 @@ fn save(folder: Path, requested: Change, is_round_assumed: Bool) -> Text {
       report.event_table(event, meet.events[event])
     :record(slot, _) | :correct(slot, _) | :withdraw(slot) =>
       report.dive_table(slot.dive(), meet.events[slot.event])
+    :difficulty(dive, _) => report.dive_table(dive, meet.events[dive.event])
   }
 }
 
@@ -190,6 +192,9 @@ fn explain(refusal: Refusal, typed_round: RoundNumber?) -> Text {
       + "{slot.competitor} in {occasion(slot.dive(), typed_round)}"
     :round_in_use(dive) => "round {dive.round} of {dive.event} can't be removed, "
       + "since {dive.competitor} has a dive in it"
+    :no_difficulty(dive) => "{dive.competitor} has no difficulty in {occasion(dive, typed_round)}"
+    :twin_cleared(dive) => "a difficulty under a matching name has already been removed; to remove "
+      + "{dive.competitor}'s in {occasion(dive, typed_round)} too, copy that name from `show`"
   }
 }
 

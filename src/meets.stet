@@ -1,18 +1,18 @@
 // A meet's events and marks in memory, and the changes that the scorekeeper can make to them.
 import json { Json }
 import ./names
-import ./sheets { Score, Sheet, Trim }
+import ./sheets { Difficulty, Score, Sheet, Trim }
 
 pub type Meet { pub readonly events: Map<Text, Event> = Map() }
 
-// A dive has a sheet only while it has a mark. They're in the order that they were entered.
+// A dive has a sheet only while it has a mark or a difficulty. The sheets are in order of entry.
 pub type Event {
   pub readonly trim: Trim,
   pub readonly sheets: Map<(RoundNumber, Text), Sheet>,  // by round and competitor
   pub readonly panel: Panel? = none,
   pub readonly round_count: RoundCount = 1,
 }
-  claim every _, sheet in @sheets { sheet.trim == @trim and not sheet.marks.is_empty() }
+  claim every _, sheet in @sheets { sheet.trim == @trim and not sheet.is_blank() }
   claim every (round, _), _ in @sheets { round <= @round_count }
   claim every _, sheet in @sheets {
     every mark in sheet.marks { admits(@panel, mark.judge) }
@@ -43,12 +43,14 @@ pub type Change =
   | withdraw(slot: Slot)  // This is for a mark that was entered in the wrong place.
   | panel(event: Text, panel: Panel)
   | rounds(event: Text, count: RoundCount)
+  | difficulty(dive: Dive, difficulty: Difficulty?)  // None removes it.
 
 // The dive that's changed, unless the change is to a whole event.
 pub fn Change.dive(self) -> Dive? {
   match self {
     :trim(_, _) | :panel(_, _) | :rounds(_, _) => none
     :record(slot, _) | :correct(slot, _) | :withdraw(slot) => slot.dive()
+    :difficulty(dive, _) => dive
   }
 }
 
@@ -62,6 +64,8 @@ pub type Refusal =
   | not_on_panel(slot: Slot, panel: Panel)
   | left_off_panel(Slot)  // The new panel doesn't have this mark's judge.
   | round_in_use(Dive)    // This dive's round would be removed.
+  | no_difficulty(Dive)
+  | twin_cleared(Dive)  // This dive has to be named exactly, since its twin lost its difficulty.
 
 pub fn Meet.new() -> Meet {
   claim result.events.is_empty()
@@ -105,6 +109,19 @@ pub fn Meet.apply(edit self, change: Change) {
     }
   }
 
+  claim if succeeds {
+    every dive: Dive {
+      @difficulty_of(dive) == difficulty_after(change, dive, (old self).difficulty_of(dive))
+    }
+  }
+
+  // Setting a difficulty changes no average, just as it changes no mark.
+  claim if change is :difficulty(_, _) {
+    every dive: Dive {
+      @sheet_of(dive)?.average == (old self).sheet_of(dive)?.average
+    }
+  }
+
   // Setting a panel or the rounds changes no mark and no average.
   claim if change is :panel(_, _) | :rounds(_, _) {
     every dive: Dive { @sheet_of(dive) == (old self).sheet_of(dive) }
@@ -143,7 +160,8 @@ pub fn Meet.apply(edit self, change: Change) {
     :withdraw(slot) => {
       edit event = @event_with_round(slot.event, slot.round)
       if event.score_for(slot) is none { fail Refusal.no_mark(slot) }
-      event.remove_score(slot)
+      key = (slot.round, slot.competitor)
+      event.set_sheet(key, event.sheets[key].with_score(slot.judge, none))
     }
     :panel(name, panel) => {
       edit event = @events.get(name) else fail Refusal.no_event(name)
@@ -160,6 +178,13 @@ pub fn Meet.apply(edit self, change: Change) {
       }
 
       event.round_count = count
+    }
+    :difficulty(dive, difficulty) => {
+      edit event = @event_with_round(dive.event, dive.round)
+      key = (dive.round, dive.competitor)
+      sheet = event.sheets.get(key) else Sheet(event.trim)
+      if difficulty is none and sheet.difficulty is none { fail Refusal.no_difficulty(dive) }
+      event.set_sheet(key, sheet.with_difficulty(difficulty))
     }
   }
 }
@@ -192,6 +217,9 @@ fn Event.dive_after(self, last_round: RoundNumber) -> (RoundNumber, Text)? {
 fn Event.set_trim(edit self, trim: Trim) {
   claim @trim == trim
   claim every slot: Slot { @score_for(slot) == (old self).score_for(slot) }
+  claim every key: (RoundNumber, Text) {
+    @sheets.get(key)?.difficulty == (old @sheets).get(key)?.difficulty
+  }
 
   @trim = trim
   for _, edit sheet in @sheets { sheet = sheet.with_trim(trim) }
@@ -204,21 +232,18 @@ fn Event.set_score(edit self, slot: Slot, score: Score) {
   sheet = sheet.with_score(slot.judge, score)
 }
 
-fn Event.remove_score(edit self, slot: Slot) {
-  require @sheets.has((slot.round, slot.competitor))
+fn Event.set_sheet(edit self, key: (RoundNumber, Text), take sheet: Sheet) {
+  proved require key.0 <= @round_count, sheet.trim == @trim
+  proved require every mark in sheet.marks { admits(@panel, mark.judge) }
 
-  key = (slot.round, slot.competitor)
-  rest = @sheets[key].with_score(slot.judge, none)
-  if rest.marks.is_empty() {
-    @sheets.retain((other, _) => other != key)
-  } else {
-    @sheets[key] = rest
-  }
+  if sheet.is_blank() { @sheets.retain((other, _) => other != key) } else { @sheets[key] = sheet }
 }
 
 pub spec fn Meet.sheet_of(self, dive: Dive) -> Sheet? {
   (try @events.get(dive.event)).sheets.get((dive.round, dive.competitor))
 }
+
+pub spec fn Meet.difficulty_of(self, dive: Dive) -> Difficulty? { (try @sheet_of(dive)).difficulty }
 
 pub spec fn Meet.rounds_in(self, event: Str) -> RoundCount? { @events.get(event)?.round_count }
 
@@ -230,6 +255,7 @@ pub spec fn Change.event_name(self) -> Text {
   match self {
     :trim(event, _) | :panel(event, _) | :rounds(event, _) => event
     :record(slot, _) | :correct(slot, _) | :withdraw(slot) => slot.event
+    :difficulty(dive, _) => dive.event
   }
 }
 
@@ -237,6 +263,7 @@ spec fn Change.affects(self, dive: Dive) -> Bool {
   match self {
     :trim(named, _) => named == dive.event
     :record(slot, _) | :correct(slot, _) | :withdraw(slot) => slot.dive() == dive
+    :difficulty(named, _) => named == dive
     :panel(_, _) | :rounds(_, _) => false
   }
 }
@@ -254,6 +281,8 @@ spec fn is_allowed(meet: Meet, change: Change) -> Bool {
     :rounds(event, count) => meet.events.has(event) and every dive: Dive {
       if dive.event == event and meet.sheet_of(dive) is not none { dive.round <= count }
     }
+    :difficulty(dive, some(_)) => meet.has_round(dive.event, dive.round)
+    :difficulty(dive, none) => meet.difficulty_of(dive) is not none
   }
 }
 
@@ -268,6 +297,10 @@ spec fn score_after(change: Change, slot: Slot, before: Score?) -> Score? {
     :withdraw(named) if named == slot => none
     else => before
   }
+}
+
+spec fn difficulty_after(change: Change, dive: Dive, before: Difficulty?) -> Difficulty? {
+  if change is :difficulty(named, difficulty) and named == dive { difficulty } else { before }
 }
 
 spec fn trim_after(change: Change, event: Text, before: Trim?) -> Trim? {

@@ -104,3 +104,32 @@ test "a mark needs its round, and a round that has a mark can't be removed" {
   meet.apply(:rounds("3m", 1))
   expect meet == meet_with_marks()
 }
+
+test "a difficulty changes no mark, and outlasts changes to the marks and the trim" {
+  var meet = meet_with_marks()
+  dive = ann("a").dive()
+  meet.apply(:difficulty(dive, 2.4))
+  meet.apply(:difficulty(dive, 1.7))
+  meet.apply(:correct(ann("b"), 7))
+  meet.apply(:trim("3m", one_each))
+  expect meet.events["3m"].sheets[(1, "Ann")].difficulty == 1.7 and meet.anns_average() == 7
+
+  meet.apply(:difficulty(dive, none))
+  expect meet.apply(:difficulty(dive, none)) fails Refusal.no_difficulty(dive)
+  expect meet == meet_with_marks()
+}
+
+test "a difficulty alone keeps its dive listed, and its round from being removed" {
+  var meet = meet_with_marks()
+  slot = in_round(2, ann("a"))
+  expect meet.apply(:difficulty(slot.dive(), 2)) fails Refusal.no_round("3m", 1)
+  meet.apply(:rounds("3m", 2))
+  meet.apply(:difficulty(slot.dive(), 2))
+  meet.apply(:record(slot, 7))
+  meet.apply(:withdraw(slot))
+  expect meet.apply(:rounds("3m", 1)) fails Refusal.round_in_use(slot.dive())
+
+  meet.apply(:difficulty(slot.dive(), none))
+  meet.apply(:rounds("3m", 1))
+  expect meet == meet_with_marks()
+}

@@ -22,10 +22,11 @@ pub fn respell(meet: Meet, change: Change) -> Change {
     :panel(event, panel) =>
       :panel(respell_event(meet, event), panel.map(judge => copy unicode.trim(judge)))
     :rounds(event, count) => :rounds(respell_event(meet, event), count)
+    :difficulty(dive, difficulty) => :difficulty(respell_dive(meet, dive), difficulty)
   }
 }
 
-// It's the same kind of change, with the same mark or counts, and each name matches the typed one.
+// It's the same kind of change, with the same numbers, and each name matches the typed one.
 pub spec fn is_respelling(change: Change, typed: Change) -> Bool {
   match typed {
     :trim(event, trim) => change is :trim(name, kept) and is_spelling(name, event) and kept == trim
@@ -39,6 +40,8 @@ pub spec fn is_respelling(change: Change, typed: Change) -> Bool {
       and every at, judge in panel { kept[at] == unicode.trim(judge) }
     :rounds(event, count) =>
       change is :rounds(name, kept) and is_spelling(name, event) and kept == count
+    :difficulty(dive, difficulty) =>
+      change is :difficulty(at, kept) and is_same_dive(at, dive) and kept == difficulty
   }
 }
 
@@ -87,6 +90,7 @@ pub spec fn adds_no_second_spelling(meet: Meet, change: Change) -> Bool {
     }
     :record(slot, _) | :correct(slot, _) | :withdraw(slot) =>
       competitor_fits(meet, slot.dive()) and judge_fits(meet, slot)
+    :difficulty(dive, _) => competitor_fits(meet, dive)
   }
 }
 
@@ -199,14 +203,19 @@ pub fn are_distinct(names: [Text]) -> Bool {
   Set.of(names.map(name => key(name))).size == names.size
 }
 
-// Whether these are two places in one round whose names match. Only an earlier version could have
-// a mark in both at once.
-pub fn are_twins(a: Slot, b: Slot) -> Bool {
-  a != b
-    and a.event == b.event
-    and a.round == b.round
-    and key(a.competitor) == key(b.competitor)
-    and key(a.judge) == key(b.judge)
+// Whether these remove two different marks, or difficulties, whose names match. Only names from an
+// earlier version could have both at once.
+pub fn remove_twins(a: Change, b: Change) -> Bool {
+  a != b and match (a, b) {
+    (:withdraw(first), :withdraw(second)) =>
+      dives_match(first.dive(), second.dive()) and key(first.judge) == key(second.judge)
+    (:difficulty(first, none), :difficulty(second, none)) => dives_match(first, second)
+    else => false
+  }
+}
+
+fn dives_match(a: Dive, b: Dive) -> Bool {
+  a.event == b.event and a.round == b.round and key(a.competitor) == key(b.competitor)
 }
 
 // Two names match if they have the same key. It ignores case, outer spaces, invisible

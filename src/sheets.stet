@@ -1,7 +1,9 @@
-// One competitor's marks in one event, and their trimmed average.
+// One dive's marks, their trimmed average and its degree of difficulty.
 
 pub type Score = Decimal(2) where it >= 0
 pub data Mark { judge: Text, score: Score }
+
+pub type Difficulty = Decimal(1) where 1 <= it <= 9.9
 
 // How many marks are dropped from each end.
 pub data Trim { lowest: Count, highest: Count }
@@ -12,6 +14,7 @@ pub type Sheet {
   pub readonly trim: Trim,
   pub readonly marks: List<Mark>,
   pub readonly average: Score?,
+  pub readonly difficulty: Difficulty?,
 }
   claim @marks.all_distinct(mark => mark.judge)
   claim is_rising(@marks)
@@ -35,10 +38,12 @@ spec fn is_mean(mean: Score, marks: [Mark]) -> Bool {
 }
 
 pub fn Sheet.new(trim: Trim) -> Sheet {
-  claim result.trim == trim and result.marks.is_empty()
+  claim result.trim == trim and result.is_blank()
 
-  ranked(trim, [])
+  ranked(trim, [], none)
 }
+
+pub fn Sheet.is_blank(self) -> Bool { @marks.is_empty() and @difficulty is none }
 
 pub fn Sheet.score_from(self, judge: Str) -> Score? {
   claim (result is none) == @marks.all(mark => mark.judge != judge)
@@ -51,28 +56,36 @@ pub fn Sheet.score_from(self, judge: Str) -> Score? {
 
 // Returns the sheet with this judge's mark entered or replaced, or removed if `score` is none.
 pub fn Sheet.with_score(self, judge: Str, score: Score?) -> Sheet {
-  claim result.trim == @trim and result.score_from(judge) == score
+  claim result.trim == @trim
+    and result.difficulty == @difficulty
+    and result.score_from(judge) == score
   claim every other: Text {
     other == judge or result.score_from(other) == @score_from(other)
   }
 
   var marks = @marks.filter(mark => mark.judge != judge)
   if score is some(given) { marks.push(Mark { judge, score: given }) }
-  ranked(@trim, marks)
+  ranked(@trim, marks, @difficulty)
 }
 
 pub fn Sheet.with_trim(take self, trim: Trim) -> Sheet {
-  claim result.trim == trim
+  claim result.trim == trim and result.difficulty == old @difficulty
   claim every judge: Text { result.score_from(judge) == (old self).score_from(judge) }
 
-  ranked(trim, @marks)
+  ranked(trim, @marks, @difficulty)
 }
 
-// Every sheet is made here, from all of its marks, so one that was dropped before may count again.
+pub fn Sheet.with_difficulty(take self, difficulty: Difficulty?) -> Sheet {
+  Sheet { ..self, difficulty }
+}
+
+// Every average is made here, from all the marks, so one that was dropped before may count again.
 // Ties are ranked by the judge's name, so the order of entry never decides which mark is dropped.
-fn ranked(trim: Trim, take marks: List<Mark>) -> Sheet {
+fn ranked(trim: Trim, take marks: List<Mark>, difficulty: Difficulty?) -> Sheet {
   proved require marks.all_distinct(mark => mark.judge)
-  claim result.trim == trim and is_permutation(result.marks, old marks)
+  claim result.trim == trim
+    and result.difficulty == difficulty
+    and is_permutation(result.marks, old marks)
 
   marks.sort_by(mark => (mark.score, mark.judge[..]))
   average = if leaves_any(trim, marks.size) {
@@ -81,7 +94,7 @@ fn ranked(trim: Trim, take marks: List<Mark>) -> Sheet {
     none
   }
 
-  Sheet { trim, marks, average }
+  Sheet { trim, marks, average, difficulty }
 }
 
 fn leaves_any(trim: Trim, mark_count: Size) -> Bool { mark_count - trim.lowest > trim.highest }

@@ -8,7 +8,7 @@ import json { Json }
 import ./journal { JournalError }
 import ./meets { Change, Dive, Meet, Panel, Refusal, RoundCount, RoundNumber, Slot }
 import ./names
-import ./sheets { Score, Trim }
+import ./sheets { Difficulty, Score, Trim }
 
 data Entry { change: Change, averages: List<Average> }
 Entry is Json { is_saved = true }
@@ -93,9 +93,7 @@ pub fn commit(folder: Path, requested: Change, is_round_assumed: Bool = false) -
   var meet = replay(lines)
   change = names.respell(meet, requested)
   if is_round_assumed and change.dive() is some(dive) { check_one_round(meet, dive.event) }
-  if change is :withdraw(slot) and change != requested and has_outlived_twin(lines, slot) {
-    fail Refusal.twin_withdrawn(slot)
-  }
+  if change != requested { check_no_twin_removed(lines, change) }
 
   spec earlier = meet
   new_line = apply_and_encode(edit meet, change)
@@ -110,22 +108,40 @@ fn check_one_round(meet: Meet, name: Str) {
   }
 }
 
-// Whether the slot has a mark that was already there when its twin was withdrawn. That withdrawal's
-// names now match this mark, which it would take too if it were run again after a crash.
-fn has_outlived_twin(lines: [u8], slot: Slot) -> Bool {
-  var has_mark = false, has_outlived = false
+fn check_no_twin_removed(lines: [u8], change: Change) {
+  match change {
+    :withdraw(slot) if has_outlived_twin(lines, change) => fail Refusal.twin_withdrawn(slot)
+    :difficulty(dive, none) if has_outlived_twin(lines, change) => fail Refusal.twin_cleared(dive)
+    else => {}
+  }
+}
+
+// Whether this removes a mark or a difficulty that was already there when its twin was removed.
+// That command's names now match this one, which it would take too if it were run again after a
+// crash.
+fn has_outlived_twin(lines: [u8], removal: Change) -> Bool {
+  var is_there = false, has_outlived = false
   for line in lines.split('\n') {
     if line.is_empty() { continue }
     entry = decode(line) else panic("the lines have been replayed")
-    match entry.change {
-      :record(named, _) if named == slot => has_mark = true
-      :withdraw(named) if named == slot => (has_mark, has_outlived) = (false, false)
-      :withdraw(named) if has_mark and names.are_twins(named, slot) => has_outlived = true
-      else => {}
+    if entry.change == removal {
+      (is_there, has_outlived) = (false, false)
+    } else if undoes(removal, entry.change) {
+      is_there = true
+    } else if is_there and names.remove_twins(entry.change, removal) {
+      has_outlived = true
     }
   }
 
   has_outlived
+}
+
+fn undoes(removal: Change, change: Change) -> Bool {
+  match change {
+    :record(slot, _) => removal is :withdraw(named) and named == slot
+    :difficulty(dive, some(_)) => removal is :difficulty(named, none) and named == dive
+    else => false
+  }
 }
 
 // Makes the change in memory, and returns the line that saves it.
@@ -226,7 +242,7 @@ fn averages_after(meet: Meet, change: Change) -> List<Average> {
     result.any(stored => stored.dive(change.event_name()) == dive) == match change {
       :trim(event, _) => dive.event == event and meet.sheet_of(dive) is not none
       :record(slot, _) | :correct(slot, _) | :withdraw(slot) => dive == slot.dive()
-      :panel(_, _) | :rounds(_, _) => false
+      :panel(_, _) | :rounds(_, _) | :difficulty(_, _) => false
     }
   }
 
@@ -251,6 +267,6 @@ fn averages_after(meet: Meet, change: Change) -> List<Average> {
       sheet = meet.events[slot.event].sheets.get((slot.round, slot.competitor))
       [Average { competitor: slot.competitor, average: sheet?.average, round: slot.round }]
     }
-    :panel(_, _) | :rounds(_, _) => []
+    :panel(_, _) | :rounds(_, _) | :difficulty(_, _) => []
   }
 }

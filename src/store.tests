@@ -49,6 +49,18 @@ test "a line names a dive's round unless it's the first" {
   ]
 }
 
+test "a line sets a difficulty or removes it" {
+  before = commit_two_marks()
+  saved = commit("meet", :difficulty(Dive { event: "3M", competitor: "ANN", round: 1 }, 2.4))
+  expect load("meet") == saved.meet
+  _ = commit("meet", :difficulty(ann("a").dive(), none))
+  expect load("meet") == before
+  expect io.read_text("meet/changes.jsonl").lines()[3..] == [
+    `{"change":{"difficulty":[{"event":"3m","competitor":"Ann","round":1},2.4]},"averages":[]}`,
+    `{"change":{"difficulty":[{"event":"3m","competitor":"Ann","round":1},null]},"averages":[]}`,
+  ]
+}
+
 test "there's no meet until its first change is committed" {
   journal.create("meet")
   expect load("meet") fails JournalError.no_journal
@@ -201,6 +213,56 @@ test "a change that's made again does nothing more, whatever names the meet has"
       }
     }
   }
+}
+
+type FirstOrSecond = Int where 1 <= it <= 2
+type DiveChange = record | correct | withdraw | set_difficulty | clear_difficulty
+
+fn DiveChange.at(self, competitor: Name, round: FirstOrSecond) -> Change {
+  slot = Slot { ..Place { competitor, judge: :other }.slot(), round }
+  match self {
+    :record => :record(slot, 7)
+    :correct => :correct(slot, 8)
+    :withdraw => :withdraw(slot)
+    :set_difficulty => :difficulty(slot.dive(), 2)
+    :clear_difficulty => :difficulty(slot.dive(), none)
+  }
+}
+
+// Gives each of three matching competitors a mark in round 1, which keeps their name in the event.
+fn commit_twins() {
+  commit_unmatched([Name.plain, Name.upper, Name.padded].map(competitor => Place {
+    competitor,
+    judge: :other,
+  }))
+
+  _ = commit("meet", :rounds("3m", 2))
+}
+
+test "a change that's made again does nothing more, in any round of matching competitors" (
+  steps: List<(DiveChange, Name, FirstOrSecond)>,
+) {
+  commit_twins()
+  for (kind, competitor, round) in steps {
+    _ = commit("meet", kind.at(competitor, round)) catch meets.Refusal(_) {}
+    once = load("meet")
+    _ = commit("meet", kind.at(competitor, round)) catch meets.Refusal(_) {}
+    expect load("meet") == once
+  }
+}
+
+test "removing one of two matching competitors' difficulties again doesn't remove the other's" {
+  commit_twins()
+  for name in [Name.plain, Name.upper] { _ = commit("meet", DiveChange.set_difficulty.at(name, 2)) }
+  for name in [Name.plain, Name.padded] { _ = commit("meet", DiveChange.withdraw.at(name, 1)) }
+
+  removal = DiveChange.clear_difficulty.at(:plain, 2)
+  once = commit("meet", removal).meet
+  expect commit("meet", removal) fails Refusal.twin_cleared(_)
+  expect load("meet") == once
+
+  exact = DiveChange.clear_difficulty.at(:upper, 2)
+  expect commit("meet", exact).change == exact
 }
 
 test "a correction that's made again doesn't move on to a second judge whose name matches" {
