@@ -7,7 +7,7 @@ import ./journal { JournalError }
 import ./meets { Change, Dive, Refusal, RoundCount, RoundNumber, Slot }
 import ./names
 import ./report
-import ./sheets { Count, Score, Trim }
+import ./sheets { Count, Difficulty, Score, Tenths, Trim }
 import ./store
 
 // Only the journal writes files, and only `commit` gives it lines.
@@ -29,6 +29,8 @@ type Command =
   | correct(event: Name, competitor: Name, judge: Name, mark: TypedScore, DiveOptions)
   // remove a mark
   | withdraw(event: SavedName, competitor: SavedName, judge: SavedName, DiveOptions)
+  // set a dive's degree of difficulty, or remove it with `none`
+  | difficulty(event: Name, competitor: Name, dd: TypedDifficulty, DiveOptions)
   | show(event: Name?)  // print the averages, with dropped marks in parentheses
 
 data TrimOptions {
@@ -64,7 +66,23 @@ fn Command.typed_round(self) -> RoundNumber? {
   match self {
     :record(_, _, _, _, options) | :correct(_, _, _, _, options) | :withdraw(_, _, _, options) =>
       options.round?.number
+    :difficulty(_, _, _, options) => options.round?.number
     :trim(_, _) | :panel(_, _) | :rounds(_, _) | :show(_) => none
+  }
+}
+
+data TypedDifficulty { value: Difficulty? }
+
+TypedDifficulty is Shown {
+  fn text(self) -> Text { @value.map(value => value.text()) else "none" }
+}
+
+TypedDifficulty is FromText {
+  misfit = "must be a number from 1 to 9.9, with at most 1 decimal place, or `none`"
+
+  fn read(text: Str) -> TypedDifficulty? {
+    if text == "none" { return TypedDifficulty { value: none } }
+    TypedDifficulty { value: try Difficulty.of(try Tenths.read(text)) }
   }
 }
 
@@ -118,6 +136,8 @@ fn run(folder: Path, command: Command) -> Text {
     :correct(event, competitor, judge, mark, _) =>
       :correct(Slot { event, competitor, judge, round }, mark)
     :withdraw(event, competitor, judge, _) => :withdraw(Slot { event, competitor, judge, round })
+    :difficulty(event, competitor, typed, _) =>
+      :difficulty(Dive { event, competitor, round }, typed.value)
     :show(event) => return show(folder, event)
   }
 
@@ -140,7 +160,9 @@ spec fn asks_for(command: Command, change: Change) -> Bool {
       and slot == Slot { event, competitor, judge, round: round_meant(options) }
     :panel(name, panel) => command is :panel(event, judges) and event == name and judges == panel
     :rounds(name, count) => command is :rounds(event, n) and event == name and n == count
-    :difficulty(_, _) => false
+    :difficulty(dive, difficulty) => command is :difficulty(event, competitor, typed, options)
+      and dive == Dive { event, competitor, round: round_meant(options) }
+      and difficulty == typed.value
   }
 }
 

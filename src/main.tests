@@ -244,7 +244,8 @@ test "each round has its own table, in the order that it was entered" with scena
 
 test "a dive's round has to be one of its event's, and be named if there are several"
     with scenarios {
-  command = each("record 3m Ann J4 8", "correct 3m Ann J1 8", "withdraw 3m Ann J1")
+  command =
+    each("record 3m Ann J4 8", "correct 3m Ann J1 8", "withdraw 3m Ann J1", "difficulty 3m Ann 2")
   with_meet(() => {
     expect scores("{command} --round 2") == refusal("3m has only 1 round")
     expect scores("rounds 3m 2").exit_code == 0
@@ -283,6 +284,44 @@ test "an event has 1 to 20 rounds, and only empty ones can be removed" with scen
   })
 }
 
+test "an event's rows have a cell for the difficulty just while any of its dives has one"
+    with scenarios {
+  with_meet(() => {
+    before = scores("show")
+    expect scores("difficulty 3m Bo 2").stdout == "saved\n{heading}Bo  no average yet  DD 2.0: ?\n"
+    expect scores("correct 3m Ann J1 7").stdout
+      == "saved\n{heading}Ann  7.00  no DD  (J2=6.00)  J1=7.00  (J3=9.50)\n"
+    expect scores("difficulty 3m ann 2.4").exit_code == 0
+    expect scores("show").stdout
+      == heading
+        + "Ann            7.00  DD 2.4: 50.40  (J2=6.00)  J1=7.00  (J3=9.50)\n"
+        + "Bo   no average yet  DD 2.0: ?\n"
+
+    expect scores("difficulty 3m bo none").stdout == "saved\n" + heading
+    expect scores("difficulty 3m Ann none").stdout == "saved\n" + before.stdout
+    expect scores("difficulty 3m Ann none") == refusal("Ann has no difficulty in 3m")
+    expect scores("show") == before
+  })
+}
+
+test "a difficulty runs from 1 to 9.9, and needs a meet and an event" with scenarios {
+  with_meet(() => {
+    log = read_file("meet/changes.jsonl")
+    for typed in ["0", "0.9", "10", "9.91", "2.45", "-2", "2,4", "None", "''", "9".repeat(50)] {
+      result = scores("difficulty 3m Ann {typed}")
+      expect result.exit_code == 2 and result.stderr.contains("from 1 to 9.9")
+    }
+
+    expect scores("difficulty 1m Ann 2") == refusal("there's no event called 1m; `trim` opens one")
+    expect run_command("meat difficulty 3m Ann 2")
+      == refusal("there's no meet in meat; `trim` starts one")
+    expect read_file("meet/changes.jsonl") == log
+    for (typed, cell) in [("1", "1.0: 21.00"), ("9.9", "9.9: 207.90"), ("2.40", "2.4: 50.40")] {
+      expect scores("difficulty 3m Ann {typed}").stdout.contains("  DD {cell}  ")
+    }
+  })
+}
+
 test "a name that shows as nothing is a usage error" with scenarios {
   name = each("\u{200b}", " \u{feff}\u{a0}\u{2060}", "\u{ad}", "\u{3164}", "\u{2800}", "\u{301}")
   with_meet(() => {
@@ -291,6 +330,7 @@ test "a name that shows as nothing is a usage error" with scenarios {
       "trim '{name}' --lowest 0 --highest 0",
       "record 3m '{name}' J1 7",
       "record 3m Ann '{name}' 7",
+      "difficulty 3m '{name}' 2",
     ] {
       result = scores(command)
       expect result.exit_code == 2 and result.stderr.contains("can't be blank")
@@ -511,7 +551,7 @@ const second_dive = Row { ..first_row, round: 2 }
 
 test "the commands agree with the model in an event with rounds" (steps: List<(Step, Spellings)>)
     with scenarios {
-  var opening: List<Step> = [:trim(false, 1, 0), :rounds(false, 2)]
+  var opening: List<Step> = [:trim(false, 1, 0), :rounds(false, 2), :difficulty(second_dive, 13)]
   for judge in 0..2 {
     opening.push(:record(first_dive, judge, 16 - judge))
     opening.push(:record(second_dive, judge, 13 + judge))
@@ -538,6 +578,25 @@ test "rounds agree with the model for every two spellings" with scenarios {
   check_against_model(spelled(opening, first) + spelled(later, second))
 }
 
+test "difficulties agree with the model for every two spellings" with scenarios {
+  (first, second) = (each(Spelling.all), each(Spelling.all))
+  opening: List<Step> = [:trim(false, 0, 0), :rounds(false, 2), :difficulty(second_dive, 11)]
+  later: List<Step> = [
+    :record(first_dive, 0, 13),
+    :difficulty(first_dive, none),
+    :record(second_dive, 0, 13),
+    :panel(false, Set.of([0, 1])),
+    :record(second_dive, 1, 14),
+    :difficulty(second_dive, 13),
+    :trim(false, 1, 0),
+    :withdraw(second_dive, 0),
+    :withdraw(second_dive, 1),
+    :rounds(false, 1),
+    :difficulty(second_dive, none),
+  ]
+  check_against_model(spelled(opening, first) + spelled(later, second))
+}
+
 fn spelled(steps: [Step], spelling: Spelling) -> List<(Step, Spellings)> {
   steps.map(step => (step, Spellings { event: spelling, competitor: spelling, judge: spelling }))
 }
@@ -552,6 +611,7 @@ table Sample | arguments: Str {
   withdraw   | "meet withdraw 3m Ann J1"
   panel      | "meet panel 3m J1 J2 J3"
   rounds     | "meet rounds 3m 2"
+  difficulty | "meet difficulty 3m Ann 2.4"
   show       | "meet show"
 }
 
@@ -568,6 +628,20 @@ test "whatever fails, a change and its averages are saved together or not at all
   sample =
     each(Sample.retrim, Sample.record, Sample.correct, Sample.withdraw, Sample.panel, Sample.rounds)
   with_meet(() => check_survives_faults(sample.arguments))
+}
+
+test "whatever fails, a change to a dive in a later round is saved whole or not at all"
+    with scenarios {
+  set_time_limit(120s)
+  command = each("difficulty 3m Ann 2.4", "difficulty 3m Ann none", "record 3m Ann J3 8")
+  with_meet(() => {
+    expect scores("rounds 3m 2").exit_code == 0
+    for earlier in ["difficulty 3m Ann 2", "record 3m Ann J1 7", "record 3m Ann J2 6"] {
+      expect scores("{earlier} --round 2").exit_code == 0
+    }
+
+    check_survives_faults("meet {command} --round 2")
+  })
 }
 
 test "whatever fails while an earlier crash is cleaned up, nothing is lost" with scenarios {
@@ -610,10 +684,11 @@ test "a panel and a mark that it leaves out are never both saved, whatever fails
   })
 }
 
-test "a change to the rounds and a mark that it would refuse take turns" with scenarios {
+test "a change to the rounds and a dive that it would refuse take turns" with scenarios {
   (count, first, second) = each(
     (1, "rounds 3m 2", "record 3m Ann J4 8"),
     (2, "rounds 3m 1", "record 3m Ann J4 8 --round 2"),
+    (2, "rounds 3m 1", "difficulty 3m Bo 2 --round 2"),
   )
   with_meet(() => {
     expect scores("rounds 3m {count}").exit_code == 0

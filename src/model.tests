@@ -4,6 +4,7 @@
 type Small = Int where 0 <= it <= 2
 type HalfPoints = Int where 12 <= it <= 21  // The last is over the limit.
 type Judge = Int where 0 <= it <= 4
+type Tenths = Int where 10 <= it <= 13
 type Rounds = Int where 1 <= it <= 3
 
 // A round of 0 stands for leaving out `--round`.
@@ -21,6 +22,7 @@ pub type Step =
   | withdraw(row: Row, judge: Judge)
   | panel(event: Bool, judges: Set<Judge>)
   | rounds(event: Bool, count: Rounds)
+  | difficulty(row: Row, tenths: Tenths?)
 
 // How each of a step's names is typed.
 pub data Spellings {
@@ -56,6 +58,8 @@ pub fn Step.arguments(self, spellings: Spellings) -> Text {
     :panel(event, judges) => "panel {spellings.event.typed("e{event}")} "
       + judges.map(judge => spellings.judge.typed("j{judge}")).join(" ")
     :rounds(event, count) => "rounds {spellings.event.typed("e{event}")} {count}"
+    :difficulty(row, tenths) =>
+      "difficulty {spellings.dive_words(row)} {tenths.map(given => degree(given)) else "none"}"
   }
 }
 
@@ -70,10 +74,12 @@ fn Spellings.dive_words(self, row: Row) -> Text {
 
 fn points(hundredths: Int) -> Text { "{hundredths / 100}.{(hundredths % 100).zero_pad(2)}" }
 
+fn degree(tenths: Int) -> Text { "{tenths / 10}.{tenths % 10}" }
+
 // Everything is found by its number, so the model never has to match names.
 pub data Model { events: Map<Bool, ModelEvent> = Map(), rows: Map<Row, ModelRow> = Map() }
 pub data ModelEvent { name: Text, lowest: Int, highest: Int, panel: Map<Int, Text>, rounds: Int }
-pub data ModelRow { name: Text, marks: Map<Int, ModelMark> = Map() }
+pub data ModelRow { name: Text, marks: Map<Int, ModelMark> = Map(), tenths: Int? = none }
 pub data ModelMark { judge: Text, hundredths: Int }
 
 // What a refused step complains of.
@@ -116,7 +122,7 @@ pub fn Model.follow(edit self, step: Step, spellings: Spellings) -> Text {
     :withdraw(row, judge) => {
       @check_mark(row, judge, spellings)
       _ = @rows[row.dive()].marks.swap_remove(judge)
-      @rows.retain((_, kept) => not kept.marks.is_empty())
+      @unlist_blank_rows()
       @receipt(row)
     }
     :panel(event, judges) => {
@@ -137,7 +143,22 @@ pub fn Model.follow(edit self, step: Step, spellings: Spellings) -> Text {
       @events[event].rounds = count
       "saved\n" + @shown_event(event)
     }
+    :difficulty(row, tenths) => {
+      @check_round(row, spellings)
+      name = @competitor(row, spellings)
+      if tenths is none and @rows.get(row.dive())?.tenths is none {
+        fail Complaint { message: "{name} has no difficulty in {@occasion(row)}" }
+      }
+
+      @rows.get_or_insert(row.dive(), ModelRow { name }).tenths = tenths
+      @unlist_blank_rows()
+      @receipt(row)
+    }
   }
+}
+
+fn Model.unlist_blank_rows(edit self) {
+  @rows.retain((_, kept) => not kept.marks.is_empty() or kept.tenths is not none)
 }
 
 // The name that they have in any round of the event, or else the one that was typed.
@@ -254,15 +275,38 @@ fn Model.heading(self, number: Bool, round: Int) -> Text {
 fn Model.shown_row(self, row: Row) -> Text {
   found = @rows.get(row) else return ""
   event = @events[row.event]
-  var line = "{found.name} {shown_marks(found.marks.values(), event.lowest, event.highest)}"
-  for judge, name in event.panel {
-    if not found.marks.has(judge) { line.add(" {name}=?") }
+  (average, marks) = shown_marks(found.marks.values(), event.lowest, event.highest)
+  var cells: List<Text> = [found.name, average]
+  if found.tenths is some(tenths) {
+    cells.push("DD {degree(tenths)}: {shown_points(@earned(row))}")
+  } else if @rows.any((other, kept) => other.event == row.event and kept.tenths is not none) {
+    cells.push("no DD")
   }
 
-  line + "\n"
+  cells.append(marks)
+  for judge, name in event.panel {
+    if not found.marks.has(judge) { cells.push("{name}=?") }
+  }
+
+  cells.join(" ") + "\n"
 }
 
-fn shown_marks(marks: [ModelMark], lowest: Int, highest: Int) -> Text {
+fn shown_points(hundredths: Int?) -> Text { hundredths.map(given => points(given)) else "?" }
+
+// The dive's points, in hundredths.
+fn Model.earned(self, row: Row) -> Int? {
+  (found, event) = (try @rows.get(row), @events[row.event])
+  if event.panel.keys().any(judge => not found.marks.has(judge)) { return none }
+  if found.marks.size <= event.lowest + event.highest { return none }
+
+  rising = found.marks.values().map(mark => mark.hundredths).sorted()
+  counted = rising[event.lowest..rising.size - event.highest]
+  thousandths = counted.sum() * 3 * (try found.tenths) / counted.size
+  thousandths / 10 + (if thousandths % 10 >= 5 { 1 } else { 0 })
+}
+
+// Returns the average's cell and the marks'.
+fn shown_marks(marks: [ModelMark], lowest: Int, highest: Int) -> (Text, List<Text>) {
   has_average = marks.size > lowest + highest
   var cells: List<Text> = List.filled(marks.size, ""), counted = List<Int>()
   for mark in marks {
@@ -279,7 +323,7 @@ fn shown_marks(marks: [ModelMark], lowest: Int, highest: Int) -> Text {
     }
   }
 
-  if not has_average { return "no average yet {cells.join(" ")}" }
+  if not has_average { return ("no average yet", cells) }
   mean = (F64(counted.sum()) / F64(counted.size)).round().to_int() else panic("it's a small number")
-  "{points(mean)} {cells.join(" ")}"
+  (points(mean), cells)
 }

@@ -1,7 +1,7 @@
 // The text that the scorekeeper reads.
 import unicode
 import ./meets { Dive, Event, Meet, Panel, RoundNumber }
-import ./names
+import ./points { Points }
 import ./sheets { Sheet }
 
 pub fn meet_table(meet: Meet) -> Text {
@@ -13,9 +13,10 @@ pub fn event_table(name: Str, event: Event) -> Text {
 }
 
 fn round_table(name: Str, event: Event, round: RoundNumber) -> Text {
+  shows_points = has_any_difficulty(event)
   var rows = List<List<Text>>()
   for (its_round, competitor), sheet in event.sheets {
-    if its_round == round { rows.push(row(competitor, sheet, event.panel)) }
+    if its_round == round { rows.push(row(competitor, sheet, event.panel, shows_points)) }
   }
 
   heading(name, event, round) + aligned(rows)
@@ -25,7 +26,11 @@ fn round_table(name: Str, event: Event, round: RoundNumber) -> Text {
 pub fn dive_table(dive: Dive, event: Event) -> Text {
   top = heading(dive.event, event, dive.round)
   sheet = event.sheets.get((dive.round, dive.competitor)) else return top
-  top + aligned([row(dive.competitor, sheet, event.panel)])
+  top + aligned([row(dive.competitor, sheet, event.panel, has_any_difficulty(event))])
+}
+
+fn has_any_difficulty(event: Event) -> Bool {
+  event.sheets.any((_, sheet) => sheet.difficulty is not none)
 }
 
 fn heading(name: Str, event: Event, round: RoundNumber) -> Text {
@@ -36,23 +41,22 @@ fn heading(name: Str, event: Event, round: RoundNumber) -> Text {
 
 fn aligned(rows: [List<Text>]) -> Text { unicode.format_table(rows, [:left, :right]) }
 
-fn row(competitor: Str, sheet: Sheet, panel: Panel?) -> List<Text> {
+fn row(competitor: Str, sheet: Sheet, panel: Panel?, shows_points: Bool) -> List<Text> {
   average = sheet.average.map(mean => mean.text()) else "no average yet"
   var cells: List<Text> = [competitor, average]
+  if shows_points { cells.push(difficulty_cell(sheet, panel)) }
   for position, mark in sheet.marks {
     cell = "{mark.judge}={mark.score}"
     cells.push(if sheet.is_dropped(position) { "({cell})" } else { cell })
   }
 
-  if panel is some(judges) {
-    for judge in awaited(judges, sheet) { cells.push("{judge}=?") }
-  }
-
+  for judge in points.awaited(sheet, panel) { cells.push("{judge}=?") }
   cells
 }
 
-// The panel's judges whose marks aren't in, in its order.
-fn awaited(panel: Panel, sheet: Sheet) -> List<Text> {
-  marked = sheet.marks.map(mark => mark.judge)
-  panel.filter(judge => not names.is_among(judge, marked))
+fn difficulty_cell(sheet: Sheet, panel: Panel?) -> Text {
+  difficulty = sheet.difficulty else return "no DD"
+  "DD {difficulty}: {points_cell(points.of_dive(sheet, panel))}"
 }
+
+fn points_cell(earned: Points?) -> Text { points.text(earned else return "?") }

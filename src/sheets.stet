@@ -3,7 +3,8 @@
 pub type Score = Decimal(2) where it >= 0
 pub data Mark { judge: Text, score: Score }
 
-pub type Difficulty = Decimal(1) where 1 <= it <= 9.9
+pub type Tenths = Decimal(1)
+pub type Difficulty = Tenths where 1 <= it <= 9.9
 
 // How many marks are dropped from each end.
 pub data Trim { lowest: Count, highest: Count }
