@@ -31,7 +31,8 @@ type Command =
   | withdraw(event: SavedName, competitor: SavedName, judge: SavedName, DiveOptions)
   // set a dive's degree of difficulty, or remove it with `none`
   | difficulty(event: Name, competitor: Name, dd: TypedDifficulty, DiveOptions)
-  | show(event: Name?)  // print the averages, with dropped marks in parentheses
+  | show(event: Name?)      // print the averages, with dropped marks in parentheses
+  | standings(event: Name)  // print each competitor's place, total and points
 
 data TrimOptions {
   lowest: Count,   // drop the N lowest marks
@@ -67,7 +68,7 @@ fn Command.typed_round(self) -> RoundNumber? {
     :record(_, _, _, _, options) | :correct(_, _, _, _, options) | :withdraw(_, _, _, options) =>
       options.round?.number
     :difficulty(_, _, _, options) => options.round?.number
-    :trim(_, _) | :panel(_, _) | :rounds(_, _) | :show(_) => none
+    :trim(_, _) | :panel(_, _) | :rounds(_, _) | :show(_) | :standings(_) => none
   }
 }
 
@@ -109,8 +110,8 @@ const exit_output_lost: u8 = 4
 
 // Returns what to print.
 fn run(folder: Path, command: Command) -> Text {
-  claim if succeeds and command is not :show(_) { save returned _ }
-  claim if command is :show(_) { save never called }
+  claim if succeeds and command is not :show(_) | :standings(_) { save returned _ }
+  claim if command is :show(_) | :standings(_) { save never called }
   claim save.calls.size <= 1
   claim before save(saved_in, change, is_assumed) {
     saved_in == folder
@@ -126,6 +127,10 @@ fn run(folder: Path, command: Command) -> Text {
     from == folder and command is :show(typed) and event == typed
   }
 
+  claim before show_standings(from, event) {
+    from == folder and command is :standings(typed) and event == typed
+  }
+
   round = command.typed_round() else 1
   change: Change = match command {
     :trim(event, options) => :trim(event, Trim { lowest: options.lowest, highest: options.highest })
@@ -139,6 +144,7 @@ fn run(folder: Path, command: Command) -> Text {
     :difficulty(event, competitor, typed, _) =>
       :difficulty(Dive { event, competitor, round }, typed.value)
     :show(event) => return show(folder, event)
+    :standings(event) => return show_standings(folder, event)
   }
 
   save(folder, change, is_round_assumed: command.typed_round() is none)
@@ -194,6 +200,19 @@ fn show(folder: Path, only_event: Name?) -> Text {
   typed = only_event else return report.meet_table(meet)
   name = names.respell_event(meet, typed)
   report.event_table(name, meet.events.get(name) else fail Refusal.no_event(name))
+}
+
+fn show_standings(folder: Path, typed: Name) -> Text {
+  claim never uses files except [files.read]
+  claim before report.standings_table(name, event) {
+    last store.load(folder) returned meet
+      and name == names.respell_event(meet, typed)
+      and meet.events.get(name) == event
+  }
+
+  meet = store.load(folder)
+  name = names.respell_event(meet, typed)
+  report.standings_table(name, meet.events.get(name) else fail Refusal.no_event(name))
 }
 
 fn explain(refusal: Refusal, typed_round: RoundNumber?) -> Text {

@@ -322,6 +322,139 @@ test "a difficulty runs from 1 to 9.9, and needs a meet and an event" with scena
   })
 }
 
+// A version without rounds saved these.
+const one_round_log: List<Text> = [
+  `{"change":{"trim":["3m",{"lowest":0,"highest":0}]},"averages":[]}`,
+  `{"change":{"record":[{"event":"3m","competitor":"Cy","judge":"J1"},9.00]},`
+    + `"averages":[{"competitor":"Cy","average":9.00}]}`,
+  `{"change":{"record":[{"event":"3m","competitor":"Bo Li","judge":"J1"},8.00]},`
+    + `"averages":[{"competitor":"Bo Li","average":8.00}]}`,
+  `{"change":{"record":[{"event":"3m","competitor":"Bo Li","judge":"J2"},8.50]},`
+    + `"averages":[{"competitor":"Bo Li","average":8.25}]}`,
+  `{"change":{"record":[{"event":"3m","competitor":"Bo Li","judge":"J3"},7.50]},`
+    + `"averages":[{"competitor":"Bo Li","average":8.00}]}`,
+  `{"change":{"record":[{"event":"3m","competitor":"Ann","judge":"J1"},7.00]},`
+    + `"averages":[{"competitor":"Ann","average":7.00}]}`,
+  `{"change":{"record":[{"event":"3m","competitor":"Ann","judge":"J2"},7.50]},`
+    + `"averages":[{"competitor":"Ann","average":7.25}]}`,
+  `{"change":{"record":[{"event":"3m","competitor":"Ann","judge":"J3"},7.50]},`
+    + `"averages":[{"competitor":"Ann","average":7.33}]}`,
+]
+
+fn printed(lines: [Text]) -> CommandResult { CommandResult { stdout: lines.join("\n") + "\n" } }
+
+test "a meet from an earlier version gets difficulties, a second round and standings"
+    with scenarios {
+  scenarios.run(main, autostart: false, () => {
+    write_file("meet/changes.jsonl", one_round_log.join("\n") + "\n")
+    write_file("meet/head.json", `{"size":951,"crc32":3268904177}` + "\n")
+    expect scores("difficulty 3m Ann 2.4") == printed([
+      "saved",
+      "3m (drops 0 lowest, 0 highest)",
+      "Ann  7.33  DD 2.4: 52.80  J1=7.00  J2=7.50  J3=7.50",
+    ])
+    expect scores("difficulty 3m 'bo li' 2.2 --round 1") == printed([
+      "saved",
+      "3m (drops 0 lowest, 0 highest)",
+      "Bo Li  8.00  DD 2.2: 52.80  J3=7.50  J1=8.00  J2=8.50",
+    ])
+    expect scores("rounds 3m 2") == printed([
+      "saved",
+      "3m, round 1 of 2 (drops 0 lowest, 0 highest)",
+      "Cy     9.00  no DD          J1=9.00",
+      "Bo Li  8.00  DD 2.2: 52.80  J3=7.50  J1=8.00  J2=8.50",
+      "Ann    7.33  DD 2.4: 52.80  J1=7.00  J2=7.50  J3=7.50",
+      "",
+      "3m, round 2 of 2 (drops 0 lowest, 0 highest)",
+    ])
+    expect scores("difficulty 3m 'BO LI' 1.7 --round 2") == printed([
+      "saved",
+      "3m, round 2 of 2 (drops 0 lowest, 0 highest)",
+      "Bo Li  no average yet  DD 1.7: ?",
+    ])
+    expect scores("record 3m 'Bo Li' J1 6.25 --round 2") == printed([
+      "saved",
+      "3m, round 2 of 2 (drops 0 lowest, 0 highest)",
+      "Bo Li  6.25  DD 1.7: 31.88  J1=6.25",
+    ])
+    expect scores("standings 3m") == printed([
+      "3m standings",
+      "1  Bo Li  84.68  52.80  31.88",
+      "2  Ann    52.80  52.80      ?",
+      "3  Cy      0.00      ?      ?",
+    ])
+    expect scores("panel 3m J1 J2 J3") == printed([
+      "saved",
+      "3m, round 1 of 2 (drops 0 lowest, 0 highest; panel J1, J2, J3)",
+      "Cy     9.00  no DD          J1=9.00  J2=?     J3=?",
+      "Bo Li  8.00  DD 2.2: 52.80  J3=7.50  J1=8.00  J2=8.50",
+      "Ann    7.33  DD 2.4: 52.80  J1=7.00  J2=7.50  J3=7.50",
+      "",
+      "3m, round 2 of 2 (drops 0 lowest, 0 highest; panel J1, J2, J3)",
+      "Bo Li  6.25  DD 1.7: ?  J1=6.25  J2=?  J3=?",
+    ])
+    expect scores("standings 3M") == printed([
+      "3m standings",
+      "1  Ann    52.80  52.80  ?",
+      "1  Bo Li  52.80  52.80  ?",
+      "3  Cy      0.00      ?  ?",
+    ])
+  })
+}
+
+test "equal totals share a place, are listed by name, and skip the places that they cover"
+    with scenarios {
+  scenarios.run(main, autostart: false, () => {
+    for command in ["trim 3m --lowest 0 --highest 0", "rounds 3m 2"] {
+      expect scores(command).exit_code == 0
+    }
+
+    expect scores("standings 3m") == printed(["3m standings"])
+    expect scores("difficulty 3m Di 2 --round 2").exit_code == 0
+    for (name, round, difficulty) in [
+      ("Cy", 2, "2.4"),
+      ("Bo Li", 1, "2.4"),
+      ("Ann", 2, "2"),
+      ("Ann", 1, "2.4"),
+    ] {
+      expect scores("difficulty 3m '{name}' {difficulty} --round {round}").exit_code == 0
+      for mark in ["J1 7", "J2 7.5", "J3 7.5"] {
+        expect scores("record 3m '{name}' {mark} --round {round}").exit_code == 0
+      }
+    }
+
+    expect scores("standings 3m") == printed([
+      "3m standings",
+      "1  Ann    96.80  52.80  44.00",
+      "2  Bo Li  52.80  52.80      ?",
+      "2  Cy     52.80      ?  52.80",
+      "4  Di      0.00      ?      ?",
+    ])
+  })
+}
+
+test "standings need a meet and an event, line up two-digit places, and change nothing"
+    with scenarios {
+  with_meet(() => {
+    expect scores("standings 1m") == refusal("there's no event called 1m; `trim` opens one")
+    expect run_command("meat standings 3m") == refusal("there's no meet in meat; `trim` starts one")
+    expect scores("trim 3m --lowest 0 --highest 0").exit_code == 0
+    for name in ["é", "b", "Z", "c1", "c2", "c3", "c10", "c4", "c5"] {
+      for command in ["record 3m {name} J1 10", "difficulty 3m {name} 4"] {
+        expect scores(command).exit_code == 0
+      }
+    }
+
+    log = read_file("meet/changes.jsonl")
+    tied: List<Text> = ["Z  ", "b  ", "c1 ", "c10", "c2 ", "c3 ", "c4 ", "c5 ", "é  "]
+    expect scores("standings 3m").stdout
+      == "3m standings\n"
+        + tied.map(name => " 1  {name}  120.00  120.00\n").join("")
+        + "10  Ann    0.00       ?\n"
+    expect read_file("meet/changes.jsonl") == log
+  })
+}
+
 test "a name that shows as nothing is a usage error" with scenarios {
   name = each("\u{200b}", " \u{feff}\u{a0}\u{2060}", "\u{ad}", "\u{3164}", "\u{2800}", "\u{301}")
   with_meet(() => {
@@ -490,6 +623,8 @@ fn check_against_model(steps: [(Step, Spellings)]) {
 
       expect unaligned(scores(step.arguments(spellings))) == answer
       expect unaligned(scores("show")) == CommandResult { stdout: expected.shown() }
+      expect unaligned(scores("standings 'é efalse'"))
+        == CommandResult { stdout: expected.standings() }
     }
   })
 }
@@ -613,6 +748,7 @@ table Sample | arguments: Str {
   rounds     | "meet rounds 3m 2"
   difficulty | "meet difficulty 3m Ann 2.4"
   show       | "meet show"
+  standings  | "meet standings 3m"
 }
 
 // A command that's run again after it was committed adds a second line, with no further effect.
@@ -620,7 +756,7 @@ const history: List<Text> = ["meet/changes.jsonl", "meet/head.json"]
 
 // This tries a kill, a power cut and a failing disk at each file operation, and during recovery.
 fn check_survives_faults(arguments: Str) {
-  check_all_or_nothing(arguments, reads: ["meet show"], ignored_files: history)
+  check_all_or_nothing(arguments, reads: ["meet show", "meet standings 3m"], ignored_files: history)
 }
 
 test "whatever fails, a change and its averages are saved together or not at all" with scenarios {

@@ -291,6 +291,35 @@ fn Model.shown_row(self, row: Row) -> Text {
   cells.join(" ") + "\n"
 }
 
+// What `standings` prints for the first event, apart from its spacing.
+pub fn Model.standings(self) -> Text {
+  var lines = List<(Int, Text, Text)>()
+  for competitor in [false, true] {
+    dive =
+      @rows.keys().first_where(row => not row.event and row.competitor == competitor) else continue
+    place = if @total(not competitor) > @total(competitor) { 2 } else { 1 }
+    cells = @points_by_round(competitor).map(earned => shown_points(earned)).join(" ")
+    lines.push((place, @rows[dive].name, "{points(@total(competitor))} {cells}"))
+  }
+
+  "{@events[false].name} standings\n"
+    + lines.sorted().map(((place, name, rest)) => "{place} {name} {rest}\n").join("")
+}
+
+fn Model.points_by_round(self, competitor: Bool) -> List<Int?> {
+  // No step names a third round, so it's always empty.
+  by_round: List<Int?> = [
+    @earned(Row { event: false, competitor, round: 1 }),
+    @earned(Row { event: false, competitor, round: 2 }),
+    none,
+  ]
+  by_round[..@events[false].rounds]
+}
+
+fn Model.total(self, competitor: Bool) -> Int {
+  @points_by_round(competitor).sum(earned => earned else 0)
+}
+
 fn shown_points(hundredths: Int?) -> Text { hundredths.map(given => points(given)) else "?" }
 
 // The dive's points, in hundredths.

@@ -3,6 +3,7 @@ import unicode
 import ./meets { Dive, Event, Meet, Panel, RoundNumber }
 import ./points { Points }
 import ./sheets { Sheet }
+import ./standings { Standing }
 
 pub fn meet_table(meet: Meet) -> Text {
   meet.events.map((name, event) => event_table(name, event)).join("\n")
@@ -60,3 +61,16 @@ fn difficulty_cell(sheet: Sheet, panel: Panel?) -> Text {
 }
 
 fn points_cell(earned: Points?) -> Text { points.text(earned else return "?") }
+
+pub fn standings_table(name: Str, event: Event) -> Text {
+  rows = standings.of_event(event).map(standing => standing_row(standing))
+  var alignments: List<unicode.Align> = [:right, :left, :right]
+  alignments.grow_by(event.round_count, :right)
+  "{name} standings\n" + unicode.format_table(rows, alignments)
+}
+
+fn standing_row(standing: Standing) -> List<Text> {
+  tally = standing.tally
+  start: List<Text> = ["{standing.place}", tally.competitor, points.text(tally.total)]
+  start + tally.by_round.map(earned => points_cell(earned))
+}
