@@ -113,10 +113,14 @@ fn run(folder: Path, command: Command) -> Text {
   claim if succeeds and command is not :show(_) | :standings(_) { save returned _ }
   claim if command is :show(_) | :standings(_) { save never called }
   claim save.calls.size <= 1
-  claim before save(saved_in, change, is_assumed) {
-    saved_in == folder
-      and asks_for(command, change)
-      and is_assumed == (command.typed_round() is none)
+  claim before save(saved_in, change, _) { saved_in == folder and asks_for(command, change) }
+  claim before save(_, _, is_round_assumed) {
+    if command is :record(_, _, _, _, options)
+        | :correct(_, _, _, _, options)
+        | :withdraw(_, _, _, options)
+        | :difficulty(_, _, _, options) {
+      is_round_assumed == (options.round is none)
+    }
   }
 
   claim before save(_, change, _) {

@@ -40,6 +40,9 @@ pub fn of_event(event: Event) -> List<Standing> {
 }
 
 fn competitors(event: Event) -> List<Text> {
+  claim result.all_distinct(name => name)
+  claim every name: Text { result.has(name) == has_dive_in(event, name) }
+
   var found = Set<Text>()
   for (_, competitor), _ in event.sheets { found.add(competitor) }
   found.keys()
