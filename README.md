@@ -1,6 +1,7 @@
 # scores
 
-A crash-safe store for a diving meet's marks, and each competitor's trimmed average.
+A crash-safe store for a diving meet's marks, each dive's trimmed average and points, and the
+standings.
 
 ## Using it
 `stet build` makes tmp/main, which is called `scores` below. Its first argument is the meet's folder.
@@ -33,8 +34,34 @@ anyone else, and a `?` shows each mark that isn't in, so that row's average isn'
 
 Run `panel` again to replace the list. It has to include every judge who has a mark in the event.
 
+### Rounds, difficulty and standings
+An event starts with one round, and can have up to 20. Once it has several, `record`, `correct`,
+`withdraw` and `difficulty` need `--round`, and `show` prints a table for each round.
+
+    scores meet rounds 3m 2
+    scores meet difficulty 3m Ann 2.4 --round 1   # from 1 to 9.9, or `none` to remove it
+    scores meet difficulty 3m Ann 2 --round 2     # it can come before the marks
+    scores meet show
+
+    3m, round 1 of 2 (drops 1 lowest, 1 highest; panel J1, J2, J3)
+    Ann            6.00  DD 2.4: 43.20  (J1=5.00)  J2=6.00  (J3=9.50)
+    Bo   no average yet  no DD          J1=8.00    J2=?     J3=?
+
+    3m, round 2 of 2 (drops 1 lowest, 1 highest; panel J1, J2, J3)
+    Ann  no average yet  DD 2.0: ?  J1=?  J2=?  J3=?
+
+A dive's points are the exact mean of the marks that count, times 3, times its difficulty, rounded
+once. It has none until it has a difficulty, an average and a mark from every judge on any panel.
+`scores meet standings 3m` prints each competitor's place, total, and points in each round:
+
+    3m standings
+    1  Ann  43.20  43.20  ?
+    2  Bo    0.00      ?  ?
+
+### Saving and exit codes
 A change prints `saved` once it's on the disk. If you didn't see that, run the command again, which
-does no harm: a `withdraw` that had been saved is then refused. Several commands can run at once.
+does no harm: a `withdraw` or a `none` that had been saved is then refused. Several commands can run
+at once.
 
 | Exit code | Meaning |
 |-|-|
@@ -46,7 +73,8 @@ does no harm: a `withdraw` that had been saved is then refused. Several commands
 
 ## The files
 - `changes.jsonl` has a line of JSON for each change, which also holds the averages that it led to.
-  A version without `panel` takes a meet that has one for damaged, and leaves it alone.
+  Points and totals aren't saved, but worked out each time. A version without `panel`, `rounds` or
+  `difficulty` takes a meet in which that command was used for damaged, and leaves it alone.
 - `head.json` has the size and the CRC-32 of the part of that log that's committed.
 
 A change is added to the log and synced, and is then committed by replacing the head atomically.
@@ -60,11 +88,11 @@ that change. If an older one is reported, put the right head back, or write one 
 the CRC-32 of the log's whole lines.
 
 Each command reads the whole log, and checks every stored average against the marks. That took 3 ms
-for 2,000 marks, and 0.6 s and 230 MB for a million.
+for 2,000 marks, and 0.6 to 0.8 s and 230 MB for a million.
 
-In src/, sheets.stet has the averages, meets.stet the changes, names.stet the matching of names and
-journal.stet the files. store.stet is the engine that joins them, and history.stet says what a log
-means, for its claims.
+In src/, sheets.stet has the averages, points.stet the points, standings.stet the places, meets.stet
+the changes, names.stet the matching of names and journal.stet the files. store.stet is the engine
+that joins them, and history.stet says what a log means, for its claims.
 
 ## What's proved
 Each proof is about calls that end without a panic or running out of memory.
@@ -72,38 +100,52 @@ Each proof is about calls that end without a panic or running out of memory.
 - Every average in memory is the mean of the marks that remain once the event's numbers of lowest
   and highest are dropped, to the nearest hundredth. There's none exactly when no mark would remain.
   It's never outside the range of the marks that count.
-- A judge has at most one mark for a competitor in an event. Recording never replaces a mark with
-  another, and correcting or withdrawing needs one to be there.
+- A dive has points just while it has a difficulty, an average and a mark from a name that matches
+  each judge on any panel. They're the exact product, to the nearest hundredth, halves up.
+- The standings are worked out from the meet as it was loaded. They have one row for each competitor
+  with a listed dive, with each round's points, and its total is their sum. A place is one more than
+  the number of higher totals, so a higher total always has a better place. Rows are in order of
+  total, and then of name.
+- Every listed dive has a mark or a difficulty, and is in one of its event's rounds. Setting the
+  rounds is refused in memory just if the event is unknown or a listed dive's round would go. A
+  change to a dive without `--round` only succeeds in an event with one round.
+- A change to one dive touches no other dive. Setting the rounds or a difficulty changes no mark and
+  no average.
+- A judge has at most one mark for a dive. Recording never replaces a mark with another, and
+  correcting or withdrawing needs one to be there.
 - In an event with a panel, every mark's judge matches a name on it, in any meet that loads. A new
   mark takes the panel's spelling. Setting a panel changes no mark and no average, and is refused in
   memory just if the event is unknown or a judge who has a mark there is left out.
-- No change gives an event, a competitor in it or one of their judges a second spelling, if the meet
-  had none before. A new meet has none. Which spellings count as one name is only tested, and a log
-  from an earlier version isn't checked for them. A panel may spell a judge unlike their marks.
-- Once the command line has been parsed, the change that's saved has the kind, the mark and the counts
-  that were typed, and names that match the typed ones. That mark is from 0 to 10. A panel has the
-  typed names in their order, less outer spaces.
-- In memory, a change does just what it names and leaves every other mark, trim and panel alone. A
-  refused one changes nothing.
+- No change gives an event, a competitor in any of its rounds or one of a dive's judges a second
+  spelling, if the meet had none before. A new meet has none. Which spellings count as one name is
+  only tested, and a log from an earlier version isn't checked for them. A panel may spell a judge
+  unlike their marks.
+- Once the command line has been parsed, the change that's saved has the kind, the round, the mark,
+  the difficulty and the counts that were typed, and names that match the typed ones. That mark is
+  from 0 to 10. A panel has the typed names in their order, less outer spaces.
+- In memory, a change does just what it names and leaves every other mark, difficulty, trim, panel
+  and number of rounds alone. A refused one changes nothing.
 - A change is written as one line, which reads back as that change with its averages. Each of those
-  is the trimmed average of that competitor's marks, and every average that moved is among them.
+  is the trimmed average of that dive's marks, and every average that moved is among them.
 - The line goes just past the committed ones, and the new head has the size and the checksum of them
   all. The line is synced before the head is saved, and `saved` is printed after both.
-- The meet that's loaded is the one that the committed lines make, in order, so each mark, trim and
-  panel is as the last change to name it left it. With a change's line added, they always load, as the
-  meet that the change left. That the disk gives back what was written is only tested.
+- The meet that's loaded is the one that the committed lines make, in order, so each mark,
+  difficulty, trim, panel and number of rounds is as the last change to name it left it. With a
+  change's line added, they always load, as the meet that the change left. That the disk gives back
+  what was written is only tested.
 - Recovery only cuts the log at the end of the committed lines, and never if it found a second change
   past them. Finding that one is only tested. It removes and rewrites nothing else, and syncs the
   folder before a line is added.
 - A change takes the folder's lock, for itself alone, before it reads the head. That it keeps the lock
   to the end is only tested.
 - Committed lines with one byte changed never match their head.
-- `show` writes no file.
+- `show` and `standings` write no file.
 
 ## What's checked on every run
 The log's size and checksum, that no second change lies past the head, that each change fits the ones
 before it, and that each stored average matches the marks. A typed name is checked for being blank, a
-typed mark for its range, and a typed panel for two names that match.
+typed mark, difficulty or number of rounds for its range, and a typed panel for two names that
+match.
 
 ## What's only tested
 - That this order of writes really survives a crash, and that what a crash leaves isn't taken for
@@ -111,9 +153,10 @@ typed mark for its range, and a typed panel for two names that match.
   of recovery, and test/kill.py kills the real program.
 - That commands which run at once don't disturb each other, and that damage and an old head are
   reported.
-- That a meet from an earlier version opens with the same marks and averages.
+- That a meet from an earlier version opens with the same marks and averages, in round 1.
 - That a valid command is accepted, and that one which is run again does nothing more.
-- Parsing the command line, which names match or are blank, breaking ties, and all that's printed,
-  including the `?` cells. Generated commands, in varied spellings, are run beside the model in
-  src/model.tests. Each one's exit code, output and refusal are compared with the model's, as is the
-  table after it.
+- Parsing the command line, which names match or are blank, breaking ties between marks, the order
+  of a round's rows, and all that's printed, including the `?` cells and the digits of points.
+  Generated commands, in varied spellings, are run beside the model in src/model.tests. Each one's
+  exit code, output and refusal are compared with the model's, as are the tables and the first
+  event's standings after it.
