@@ -161,6 +161,8 @@ pub fn Writer.append(take self, line: Str) {
   claim never uses files except [io.File.write_at, io.File.sync, save_head]
 
   record = "{line}\n"
+
+  // Carrying on from the old checksum gives the checksum of the whole log.
   proof crc.crc32_of_concatenation(0, @lines, record.bytes)
   @log.write_at(@head.size, record)
   @log.sync()

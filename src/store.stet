@@ -53,8 +53,10 @@ pub data Saved { change: Change, meet: Meet }
 pub fn commit(folder: Path, requested: Change, is_round_assumed: Bool = false) -> Saved {
   claim if succeeds { journal.Writer.append returned _ }
   claim if succeeds { names.is_respelling(result.change, requested) }
-  claim if succeeds and is_round_assumed and result.change.dive() is some(dive) {
-    result.meet.rounds_in(dive.event) == 1
+  claim if succeeds
+      and is_round_assumed
+      and requested is not :trim(_, _) | :panel(_, _) | :rounds(_, _) {
+    result.meet.rounds_in(result.change.event_name()) == 1
   }
 
   claim if succeeds {
