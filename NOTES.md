@@ -1,7 +1,9 @@
 # Notes
 
 ## Open questions about the spec
-None.
+- What should `rename` do if one judge gave OLD and NEW different marks in the same round? The ticket
+  says that the marks join, but rule 5 allows neither keeping both nor dropping one. So the whole
+  rename is refused, with exit 1, until one of the two is corrected or withdrawn.
 
 ## Rules that must always hold
 1. Once I've been told that a change is saved, it's there after any crash, even one during recovery.
@@ -9,7 +11,7 @@ None.
 3. Every average is the mean of the marks that count now, and there's none while too few are in.
 4. Just as many marks as I chose are dropped from each end, and they're the lowest and the highest.
 5. A judge has one mark for a dive, and only a correction changes it.
-6. A change touches no mark but the one that I named, a change to one dive touches no other dive,
+6. A change touches no mark but those that I named, a change to one dive touches no other dive,
    and a refused change touches nothing.
 7. If the files are damaged I'm told so. I'm never shown wrong or missing marks as if all were well.
    The one exception is a head.json that's exactly one change old, which is taken for a crash, since
@@ -21,6 +23,9 @@ None.
 11. Every total is the sum of that competitor's points, from the marks, difficulties, trim and panel
     as they now stand, after any change and any crash.
 12. A higher total always has a better place.
+13. A rename is saved in every round or in none, whenever the process is killed.
+14. After a rename, every average and total matches the marks and difficulties now under that name.
+15. A rename touches no third competitor's dives, and no other event.
 
 ## Other rules
 - A mark above 10 that's already saved shows and counts until it's corrected or withdrawn.
@@ -43,8 +48,11 @@ None.
 - Recording the same mark again succeeds. Withdrawing a mark that isn't there is refused.
 - A dive is listed while it has a mark or a difficulty. Events, and the dives in each round, are
   shown in the order that they were entered.
-- A competitor keeps one spelling in an event for as long as they have a listed dive in any round. A
-  judge's spelling is kept for each dive.
+- A competitor keeps one spelling in an event for as long as they have a listed dive in any round,
+  unless they're renamed. A judge's spelling is kept for each dive.
+- A renamed row keeps its place, and two rows that join take NEW's. If a judge gave both the same
+  mark, it counts once, with the judge spelled as in NEW's row.
+- `rename` takes any EVENT and OLD that `withdraw` would, so it can mend an invisible name.
 - Names match whatever their case, the spaces around them and any invisible characters in them, such
   as U+200B, and keep their first spelling. A run of spaces of any kind, such as no-break ones,
   matches one plain space. Names can't have control characters or be blank, which includes any that
@@ -54,7 +62,10 @@ None.
 - `withdraw` can still remove a mark that an earlier version saved under an invisible name, or under
   one of two names that now match, if that name is typed exactly. Once one of two such marks has
   gone, no other spelling withdraws the second, so that running the command again can't. The same goes
-  for removing their difficulties in one round.
+  for removing their difficulties in one round, and both still hold after a rename.
+- `rename` can join two such competitors: a NEW that matches both means the other one, unless it's
+  OLD's exact spelling. Once one of them has been renamed, giving the second a matching NEW needs its
+  exact spelling as OLD, so that running the command again can't take it too.
 - A panel is kept in the order and spelling typed, less outer spaces, and `trim` leaves it alone. It
   needs at least one judge, each with a name that `record` would take, and no two that match. So it
   can be replaced, but not removed.
