@@ -34,7 +34,8 @@
   that has a mark or a difficulty can't be removed.
 - `--round 1` is accepted in an event with one round. Any whole number past the last round is a
   refusal and not a usage error, however large it is.
-- A refusal names the dive's round if `--round` was given, or if it isn't the first.
+- A refusal names the dive's round if `--round` was given, or if it isn't the first. One for a
+  rename's two different marks always does.
 - A difficulty is read as a mark is, by its value, so 2.40 is 2.4 and 2.45 is refused. `none` has to
   be in lower case.
 - A dive has points only while it has a difficulty, an average and a mark from every judge on any

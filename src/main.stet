@@ -173,6 +173,7 @@ spec fn asks_for(command: Command, change: Change) -> Bool {
     :difficulty(dive, difficulty) => command is :difficulty(event, competitor, typed, options)
       and dive == Dive { event, competitor, round: round_meant(options) }
       and difficulty == typed.value
+    :rename(_, _, _) => false
   }
 }
 
@@ -189,7 +190,7 @@ fn save(folder: Path, requested: Change, is_round_assumed: Bool) -> Text {
 
   store.Saved { change, meet } = store.commit(folder, requested, is_round_assumed)
   "saved\n" + match change {
-    :trim(event, _) | :panel(event, _) | :rounds(event, _) =>
+    :trim(event, _) | :panel(event, _) | :rounds(event, _) | :rename(event, _, _) =>
       report.event_table(event, meet.events[event])
     :record(slot, _) | :correct(slot, _) | :withdraw(slot) =>
       report.dive_table(slot.dive(), meet.events[slot.event])
@@ -240,6 +241,10 @@ fn explain(refusal: Refusal, typed_round: RoundNumber?) -> Text {
     :no_difficulty(dive) => "{dive.competitor} has no difficulty in {occasion(dive, typed_round)}"
     :twin_cleared(dive) => "a difficulty under a matching name has already been removed; to remove "
       + "{dive.competitor}'s in {occasion(dive, typed_round)} too, copy that name from `show`"
+    :no_competitor(event, competitor) => "{competitor} has no dive in {event}"
+    :marks_conflict(dive, mark, to, other) => "{mark.judge} gave {dive.competitor} {mark.score} "
+      + "and {to} {other.score} in round {dive.round} of {dive.event}; "
+      + "`correct` or `withdraw` one of them first"
   }
 }
 

@@ -1,7 +1,7 @@
 // A meet's events and marks in memory, and the changes that the scorekeeper can make to them.
 import json { Json }
 import ./names
-import ./sheets { Difficulty, Score, Sheet, Trim }
+import ./sheets { Difficulty, Mark, Score, Sheet, Trim }
 
 pub type Meet { pub readonly events: Map<Text, Event> = Map() }
 
@@ -44,11 +44,12 @@ pub type Change =
   | panel(event: Text, panel: Panel)
   | rounds(event: Text, count: RoundCount)
   | difficulty(dive: Dive, difficulty: Difficulty?)  // None removes it.
+  | rename(event: Text, from: Text, to: Text)  // If `to` has dives already, the two become one.
 
 // The dive that's changed, unless the change is to a whole event.
 pub fn Change.dive(self) -> Dive? {
   match self {
-    :trim(_, _) | :panel(_, _) | :rounds(_, _) => none
+    :trim(_, _) | :panel(_, _) | :rounds(_, _) | :rename(_, _, _) => none
     :record(slot, _) | :correct(slot, _) | :withdraw(slot) => slot.dive()
     :difficulty(dive, _) => dive
   }
@@ -66,6 +67,8 @@ pub type Refusal =
   | round_in_use(Dive)    // This dive's round would be removed.
   | no_difficulty(Dive)
   | twin_cleared(Dive)  // This dive has to be named exactly, since its twin lost its difficulty.
+  | no_competitor(event: Text, competitor: Text)
+  | marks_conflict(dive: Dive, mark: Mark, to: Text, other: Mark)  // One judge marked both names.
 
 pub fn Meet.new() -> Meet {
   claim result.events.is_empty()
@@ -186,6 +189,16 @@ pub fn Meet.apply(edit self, change: Change) {
       if difficulty is none and sheet.difficulty is none { fail Refusal.no_difficulty(dive) }
       event.set_sheet(key, sheet.with_difficulty(difficulty))
     }
+    :rename(name, from, to) => {
+      edit event = @events.get(name) else fail Refusal.no_event(name)
+      if not event.lists(from) { fail Refusal.no_competitor(name, from) }
+      if from == to { return }
+      if event.conflict_between(from, to) is some((round, mark, other)) {
+        fail Refusal.marks_conflict(Dive { event: name, competitor: from, round }, mark, to, other)
+      }
+
+      event.rename(from, to)
+    }
   }
 }
 
@@ -212,6 +225,39 @@ fn Event.dive_after(self, last_round: RoundNumber) -> (RoundNumber, Text)? {
   }
 
   none
+}
+
+pub fn Event.lists(self, competitor: Str) -> Bool {
+  @sheets.any(((_, name), _) => name == competitor)
+}
+
+// Returns a round in which one judge gave these competitors different marks, and the two marks.
+fn Event.conflict_between(self, first: Str, second: Str) -> (RoundNumber, Mark, Mark)? {
+  for (round, competitor), sheet in @sheets {
+    if competitor != first { continue }
+    other = @sheets.get((round, second)) else continue
+    if sheet.conflict_with(other) is some((own, theirs)) { return (round, own, theirs) }
+  }
+
+  none
+}
+
+// The map is built again, since a row that only changes its name has to keep its place.
+fn Event.rename(edit self, from: Str, to: Str) {
+  proved require from != to
+
+  var renamed = Map<(RoundNumber, Text), Sheet>()
+  for (round, competitor), sheet in @sheets {
+    if competitor == from {
+      if not @sheets.has((round, to)) { renamed[(round, to)] = sheet }
+    } else if competitor == to and @sheets.get((round, from)) is some(joining) {
+      renamed[(round, to)] = sheet.joined_by(joining)
+    } else {
+      renamed[(round, competitor)] = sheet
+    }
+  }
+
+  @sheets = renamed
 }
 
 fn Event.set_trim(edit self, trim: Trim) {
@@ -253,7 +299,7 @@ spec fn Meet.has_round(self, event: Str, round: RoundNumber) -> Bool {
 
 pub spec fn Change.event_name(self) -> Text {
   match self {
-    :trim(event, _) | :panel(event, _) | :rounds(event, _) => event
+    :trim(event, _) | :panel(event, _) | :rounds(event, _) | :rename(event, _, _) => event
     :record(slot, _) | :correct(slot, _) | :withdraw(slot) => slot.event
     :difficulty(dive, _) => dive.event
   }
@@ -264,6 +310,8 @@ spec fn Change.affects(self, dive: Dive) -> Bool {
     :trim(named, _) => named == dive.event
     :record(slot, _) | :correct(slot, _) | :withdraw(slot) => slot.dive() == dive
     :difficulty(named, _) => named == dive
+    :rename(event, from, to) =>
+      dive.event == event and (dive.competitor == from or dive.competitor == to)
     :panel(_, _) | :rounds(_, _) => false
   }
 }
@@ -283,6 +331,22 @@ spec fn is_allowed(meet: Meet, change: Change) -> Bool {
     }
     :difficulty(dive, some(_)) => meet.has_round(dive.event, dive.round)
     :difficulty(dive, none) => meet.difficulty_of(dive) is not none
+    :rename(event, from, to) =>
+      meet.has_competitor(event, from) and (from == to or judges_agree(meet, event, from, to))
+  }
+}
+
+pub spec fn Meet.has_competitor(self, event: Text, competitor: Text) -> Bool {
+  any round: RoundNumber { @sheet_of(Dive { event, competitor, round }) is not none }
+}
+
+// No judge gave the two competitors different marks in one round.
+spec fn judges_agree(meet: Meet, event: Text, first: Text, second: Text) -> Bool {
+  every round: RoundNumber {
+    if meet.sheet_of(Dive { event, competitor: first, round }) is some(a)
+        and meet.sheet_of(Dive { event, competitor: second, round }) is some(b) {
+      a.agrees_with(b)
+    }
   }
 }
 

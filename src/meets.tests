@@ -133,3 +133,51 @@ test "a difficulty alone keeps its dive listed, and its round from being removed
   meet.apply(:rounds("3m", 1))
   expect meet == meet_with_marks()
 }
+
+fn anne(judge: Str) -> Slot { Slot { ..ann(judge), competitor: "Anne" } }
+
+test "a renamed row keeps its place, and rows that join take the new name's" {
+  var meet = meet_with_marks()
+  meet.apply(:rounds("3m", 2))
+  bo = Slot { ..ann("a"), competitor: "Bo" }
+  for slot in [bo, anne("d"), in_round(2, ann("a")), in_round(2, bo)] {
+    meet.apply(:record(slot, 8))
+  }
+
+  meet.apply(:rename("3m", "Ann", "Anne"))
+  rows = meet.events["3m"].sheets
+  expect rows.keys() == [(1, "Bo"), (1, "Anne"), (2, "Anne"), (2, "Bo")]
+  expect rows[(1, "Anne")].average == 7.5 and meet.score_at(in_round(2, anne("a"))) == 8
+}
+
+test "rows that join keep the new name's difficulty, or else the old one's" (
+  anns: Difficulty?,
+  annes: Difficulty,
+) {
+  var meet = meet_with_marks()
+  if anns is not none { meet.apply(:difficulty(ann("a").dive(), anns)) }
+  meet.apply(:difficulty(anne("a").dive(), annes))
+  meet.apply(:rename("3m", "Anne", "Ann"))
+  expect meet.events["3m"].sheets[(1, "Ann")].difficulty == (anns else annes)
+}
+
+test "a judge's mark in both rows counts once if it's the same, and stops the rename if it isn't" {
+  var meet = meet_with_marks()
+  slot = anne(each("b", "B"))
+  meet.apply(:record(slot, 8))
+  before = copy meet
+  expect meet.apply(:rename("3m", "Anne", "Ann")) fails Refusal.marks_conflict(_, _, _, _)
+  expect meet == before
+
+  meet.apply(:correct(slot, 7))
+  meet.apply(:rename("3m", "Anne", "Ann"))
+  expect meet == meet_with_marks()
+}
+
+test "a rename needs an event and a listed dive, and does nothing if the name stays" {
+  var meet = meet_with_marks()
+  expect meet.apply(:rename("1m", "Ann", "Bo")) fails Refusal.no_event("1m")
+  expect meet.apply(:rename("3m", "Bo", each("Ann", "Bo"))) fails Refusal.no_competitor("3m", "Bo")
+  meet.apply(:rename("3m", "Ann", "Ann"))
+  expect meet == meet_with_marks()
+}

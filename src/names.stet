@@ -23,6 +23,7 @@ pub fn respell(meet: Meet, change: Change) -> Change {
       :panel(respell_event(meet, event), panel.map(judge => copy unicode.trim(judge)))
     :rounds(event, count) => :rounds(respell_event(meet, event), count)
     :difficulty(dive, difficulty) => :difficulty(respell_dive(meet, dive), difficulty)
+    :rename(event, from, to) => respell_rename(meet, respell_event(meet, event), from, to)
   }
 }
 
@@ -42,6 +43,10 @@ pub spec fn is_respelling(change: Change, typed: Change) -> Bool {
       change is :rounds(name, kept) and is_spelling(name, event) and kept == count
     :difficulty(dive, difficulty) =>
       change is :difficulty(at, kept) and is_same_dive(at, dive) and kept == difficulty
+    :rename(event, from, to) => change is :rename(name, old_name, new_name)
+      and is_spelling(name, event)
+      and is_spelling(old_name, from)
+      and is_spelling(new_name, to)
   }
 }
 
@@ -91,6 +96,11 @@ pub spec fn adds_no_second_spelling(meet: Meet, change: Change) -> Bool {
     :record(slot, _) | :correct(slot, _) | :withdraw(slot) =>
       competitor_fits(meet, slot.dive()) and judge_fits(meet, slot)
     :difficulty(dive, _) => competitor_fits(meet, dive)
+    :rename(event, from, to) => every other: Dive {
+      if meet.sheet_of(other) is not none and other.event == event and other.competitor != from {
+        not clash(other.competitor, to)
+      }
+    }
   }
 }
 
@@ -136,6 +146,16 @@ fn respell_slot(meet: Meet, typed: Slot) -> Slot {
   }
 
   Slot { event: dive.event, competitor: dive.competitor, judge, round: dive.round }
+}
+
+// The new name takes another competitor's spelling, but never the one that's being replaced.
+fn respell_rename(meet: Meet, event: Str, typed_from: Str, typed_to: Str) -> Change {
+  competitors = competitors_in(meet, event)
+  from = spelling(competitors, typed_from)
+
+  // An exact spelling means this competitor, even if an earlier version saved another that matches.
+  if unicode.trim(typed_to) == from { return :rename(event, from, from) }
+  :rename(event, from, spelling(competitors.filter(name => name != from), typed_to))
 }
 
 // Returns the competitor of each of the event's dives, in all of its rounds.
@@ -185,6 +205,8 @@ fn spelling(known: [Text], typed: Str) -> Text {
   typed_key = key(trimmed)
   known.first_where(name => key(name) == typed_key) else trimmed
 }
+
+pub fn matches(a: Str, b: Str) -> Bool { a == b or key(a) == key(b) }
 
 // Whether the name matches any of these. It's usually spelled the same, which is quicker to find.
 pub fn is_among(name: Str, known: [Text]) -> Bool {

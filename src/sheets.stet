@@ -1,4 +1,5 @@
 // One dive's marks, their trimmed average and its degree of difficulty.
+import ./names
 
 pub type Score = Decimal(2) where it >= 0
 pub data Mark { judge: Text, score: Score }
@@ -78,6 +79,35 @@ pub fn Sheet.with_trim(take self, trim: Trim) -> Sheet {
 
 pub fn Sheet.with_difficulty(take self, difficulty: Difficulty?) -> Sheet {
   Sheet { ..self, difficulty }
+}
+
+// Adds what the other sheet has and this one lacks: a difficulty, and other judges' marks.
+pub fn Sheet.joined_by(self, other: Sheet) -> Sheet {
+  added = other.marks.filter(mark => not @has_judge(mark.judge))
+  ranked(@trim, @marks + added, @difficulty else other.difficulty)
+}
+
+fn Sheet.has_judge(self, judge: Str) -> Bool {
+  @marks.any(mark => names.matches(mark.judge, judge))
+}
+
+// Returns a mark from each sheet, if one judge gave them different ones.
+pub fn Sheet.conflict_with(self, other: Sheet) -> (Mark, Mark)? {
+  for own in @marks {
+    for mark in other.marks {
+      if mark.score != own.score and names.matches(mark.judge, own.judge) { return (own, mark) }
+    }
+  }
+
+  none
+}
+
+pub spec fn Sheet.agrees_with(self, other: Sheet) -> Bool {
+  every own in @marks {
+    every mark in other.marks {
+      if names.matches(mark.judge, own.judge) { mark.score == own.score }
+    }
+  }
 }
 
 // Every average is made here, from all the marks, so one that was dropped before may count again.

@@ -6,7 +6,7 @@ part history
 
 import json { Json }
 import ./journal { JournalError }
-import ./meets { Change, Dive, Meet, Panel, Refusal, RoundCount, RoundNumber, Slot }
+import ./meets { Change, Dive, Event, Meet, Panel, Refusal, RoundCount, RoundNumber, Slot }
 import ./names
 import ./sheets { Difficulty, Score, Trim }
 
@@ -55,7 +55,7 @@ pub fn commit(folder: Path, requested: Change, is_round_assumed: Bool = false) -
   claim if succeeds { names.is_respelling(result.change, requested) }
   claim if succeeds
       and is_round_assumed
-      and requested is not :trim(_, _) | :panel(_, _) | :rounds(_, _) {
+      and requested is not :trim(_, _) | :panel(_, _) | :rounds(_, _) | :rename(_, _, _) {
     result.meet.rounds_in(result.change.event_name()) == 1
   }
 
@@ -244,6 +244,9 @@ fn averages_after(meet: Meet, change: Change) -> List<Average> {
     result.any(stored => stored.dive(change.event_name()) == dive) == match change {
       :trim(event, _) => dive.event == event and meet.sheet_of(dive) is not none
       :record(slot, _) | :correct(slot, _) | :withdraw(slot) => dive == slot.dive()
+      :rename(event, from, to) => dive.event == event
+        and (dive.competitor == from or dive.competitor == to)
+        and dive.round <= meet.events[event].round_count
       :panel(_, _) | :rounds(_, _) | :difficulty(_, _) => false
     }
   }
@@ -269,6 +272,24 @@ fn averages_after(meet: Meet, change: Change) -> List<Average> {
       sheet = meet.events[slot.event].sheets.get((slot.round, slot.competitor))
       [Average { competitor: slot.competitor, average: sheet?.average, round: slot.round }]
     }
+    :rename(name, from, to) => {
+      event = meet.events[name]
+      if from == to {
+        averages_of(event, to)
+      } else {
+        averages_of(event, from) + averages_of(event, to)
+      }
+    }
     :panel(_, _) | :rounds(_, _) | :difficulty(_, _) => []
   }
+}
+
+// Returns an average for each of the event's rounds, whether or not the competitor has a dive in
+// it.
+fn averages_of(event: Event, competitor: Str) -> List<Average> {
+  List.filled_by(event.round_count, at => Average {
+    competitor,
+    average: event.sheets.get((at + 1, competitor))?.average,
+    round: at + 1,
+  })
 }

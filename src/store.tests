@@ -61,6 +61,18 @@ test "a line sets a difficulty or removes it" {
   ]
 }
 
+test "one line holds a rename, and both names' averages in every round" {
+  _ = commit_two_marks()
+  _ = commit("meet", :rounds("3m", 2))
+  saved = commit("meet", :rename("3M", "ANN", " Bo "))
+  expect load("meet") == saved.meet
+  expect io.read_text("meet/changes.jsonl").lines()[4..] == [
+    `{"change":{"rename":["3m","Ann","Bo"]},"averages":[`
+      + `{"competitor":"Ann","average":null},{"competitor":"Ann","average":null,"round":2},`
+      + `{"competitor":"Bo","average":7.50},{"competitor":"Bo","average":null,"round":2}]}`,
+  ]
+}
+
 test "there's no meet until its first change is committed" {
   journal.create("meet")
   expect load("meet") fails JournalError.no_journal
