@@ -242,6 +242,8 @@ fn explain(refusal: Refusal, typed_round: RoundNumber?) -> Text {
     :twin_cleared(dive) => "a difficulty under a matching name has already been removed; to remove "
       + "{dive.competitor}'s in {occasion(dive, typed_round)} too, copy that name from `show`"
     :no_competitor(event, competitor) => "{competitor} has no dive in {event}"
+    :twin_renamed(event, competitor) => "a competitor with a matching name has already been "
+      + "renamed; to rename {competitor} in {event} too, copy that name from `show`"
     :marks_conflict(dive, mark, to, other) => "{mark.judge} gave {dive.competitor} {mark.score} "
       + "and {to} {other.score} in round {dive.round} of {dive.event}; "
       + "`correct` or `withdraw` one of them first"

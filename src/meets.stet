@@ -68,6 +68,7 @@ pub type Refusal =
   | no_difficulty(Dive)
   | twin_cleared(Dive)  // This dive has to be named exactly, since its twin lost its difficulty.
   | no_competitor(event: Text, competitor: Text)
+  | twin_renamed(event: Text, competitor: Text)  // They have to be named exactly, as above.
   | marks_conflict(dive: Dive, mark: Mark, to: Text, other: Mark)  // One judge marked both names.
 
 pub fn Meet.new() -> Meet {
@@ -77,6 +78,10 @@ pub fn Meet.new() -> Meet {
 }
 
 pub fn Meet.score_at(self, slot: Slot) -> Score? { (try @events.get(slot.event)).score_for(slot) }
+
+pub fn Meet.difficulty_of(self, dive: Dive) -> Difficulty? {
+  (try (try @events.get(dive.event)).sheets.get((dive.round, dive.competitor))).difficulty
+}
 
 pub fn Meet.panel_of(self, event: Str) -> Panel? { (try @events.get(event)).panel }
 
@@ -228,7 +233,11 @@ fn Event.dive_after(self, last_round: RoundNumber) -> (RoundNumber, Text)? {
 }
 
 pub fn Event.lists(self, competitor: Str) -> Bool {
-  @sheets.any(((_, name), _) => name == competitor)
+  for round in 1..=@round_count {
+    if @sheets.has((round, competitor)) { return true }
+  }
+
+  false
 }
 
 // Returns a round in which one judge gave these competitors different marks, and the two marks.
@@ -288,8 +297,6 @@ fn Event.set_sheet(edit self, key: (RoundNumber, Text), take sheet: Sheet) {
 pub spec fn Meet.sheet_of(self, dive: Dive) -> Sheet? {
   (try @events.get(dive.event)).sheets.get((dive.round, dive.competitor))
 }
-
-pub spec fn Meet.difficulty_of(self, dive: Dive) -> Difficulty? { (try @sheet_of(dive)).difficulty }
 
 pub spec fn Meet.rounds_in(self, event: Str) -> RoundCount? { @events.get(event)?.round_count }
 

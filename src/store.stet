@@ -2,7 +2,7 @@
 //
 // Each line of the journal holds one change together with the averages that it led to, so the two
 // are saved together or not at all.
-part history
+part history, twins
 
 import json { Json }
 import ./journal { JournalError }
@@ -95,7 +95,7 @@ pub fn commit(folder: Path, requested: Change, is_round_assumed: Bool = false) -
   var meet = replay(lines)
   change = names.respell(meet, requested)
   if is_round_assumed and change.dive() is some(dive) { check_one_round(meet, dive.event) }
-  if change != requested { check_no_twin_removed(lines, change) }
+  if change != requested { check_no_twin_removed(lines, requested, change) }
 
   spec earlier = meet
   new_line = apply_and_encode(edit meet, change)
@@ -107,42 +107,6 @@ pub fn commit(folder: Path, requested: Change, is_round_assumed: Bool = false) -
 fn check_one_round(meet: Meet, name: Str) {
   if meet.events.get(name) is some(event) and event.round_count > 1 {
     fail Refusal.round_needed(name, event.round_count)
-  }
-}
-
-fn check_no_twin_removed(lines: [u8], change: Change) {
-  match change {
-    :withdraw(slot) if has_outlived_twin(lines, change) => fail Refusal.twin_withdrawn(slot)
-    :difficulty(dive, none) if has_outlived_twin(lines, change) => fail Refusal.twin_cleared(dive)
-    else => {}
-  }
-}
-
-// Whether this removes a mark or a difficulty that was already there when its twin was removed.
-// That command's names now match this one, which it would take too if it were run again after a
-// crash.
-fn has_outlived_twin(lines: [u8], removal: Change) -> Bool {
-  var is_there = false, has_outlived = false
-  for line in lines.split('\n') {
-    if line.is_empty() { continue }
-    entry = decode(line) else panic("the lines have been replayed")
-    if entry.change == removal {
-      (is_there, has_outlived) = (false, false)
-    } else if undoes(removal, entry.change) {
-      is_there = true
-    } else if is_there and names.remove_twins(entry.change, removal) {
-      has_outlived = true
-    }
-  }
-
-  has_outlived
-}
-
-fn undoes(removal: Change, change: Change) -> Bool {
-  match change {
-    :record(slot, _) => removal is :withdraw(named) and named == slot
-    :difficulty(dive, some(_)) => removal is :difficulty(named, none) and named == dive
-    else => false
   }
 }
 

@@ -325,3 +325,89 @@ test "one name on a panel covers two matching judges, and each mark keeps its ow
   meet = commit("meet", :correct(upper.slot(), 9)).meet
   expect meet.score_at(plain.slot()) == 7 and meet.score_at(upper.slot()) == 9
 }
+
+fn Name.renamed(self, to: Name) -> Change { :rename("3m", @text, to.text) }
+
+fn check_repeat_does_nothing(change: Change) {
+  _ = commit("meet", change) catch meets.Refusal(_) {}
+  once = load("meet")
+  _ = commit("meet", change) catch meets.Refusal(_) {}
+  expect load("meet") == once
+}
+
+test "a rename that's made again does nothing more, whichever matching competitors there are" {
+  present = Name.all.filter(_ => each(true, false))
+  commit_unmatched(present.map(competitor => Place { competitor, judge: :other }))
+  check_repeat_does_nothing(each(Name.all).renamed(each(Name.all)))
+}
+
+test "a rename or a withdrawal that's made again does nothing more, after any others" (
+  places: List<Place>,
+  steps: List<(Name, Name, Place)>,
+) {
+  commit_unmatched(places)
+  for (from, to, place) in steps {
+    check_repeat_does_nothing(from.renamed(to))
+    check_repeat_does_nothing(:withdraw(place.slot()))
+  }
+}
+
+test "a new name that matches two competitors means the other one, unless it's the old one exactly" {
+  commit_unmatched([Name.plain, Name.upper].map(competitor => Place { competitor, judge: :other }))
+  expect commit("meet", Name.plain.renamed(:plain)).change == Name.plain.renamed(:plain)
+  expect commit("meet", Name.plain.renamed(:padded)).change == Name.plain.renamed(:upper)
+
+  // This can't be that command again, so any spelling will do.
+  expect commit("meet", Name.plain.renamed(:other)).change == Name.upper.renamed(:other)
+}
+
+test "a renamed competitor's twin follows them only if it's named exactly" {
+  commit_twins()
+  _ = commit("meet", Name.plain.renamed(:other))
+  expect commit("meet", Name.plain.renamed(:other)) fails Refusal.twin_renamed("3m", "A")
+  expect commit("meet", :rename("3M", " A ", "B")).change == Name.upper.renamed(:other)
+}
+
+test "a withdrawn mark's twin has to be named exactly, whether it was renamed before or since" {
+  place = Place { competitor: :plain, judge: :plain }
+  commit_unmatched([place, Place { ..place, judge: :upper }])
+  (rename, again) =
+    (Name.plain.renamed(:other), Change.withdraw(Place { ..place, competitor: :other }.slot()))
+  for change in each([rename, again], [Change.withdraw(place.slot()), rename]) {
+    _ = commit("meet", change)
+  }
+
+  expect commit("meet", again) fails Refusal.twin_withdrawn(_)
+}
+
+test "a difficulty that was renamed to a twin isn't removed in place of the other twin's" {
+  commit_twins()
+  for name in [Name.plain, Name.other] { _ = commit("meet", DiveChange.set_difficulty.at(name, 2)) }
+  _ = commit("meet", Name.other.renamed(:upper))
+  for name in [Name.plain, Name.padded] { _ = commit("meet", DiveChange.withdraw.at(name, 1)) }
+
+  removal = DiveChange.clear_difficulty.at(:plain, 2)
+  _ = commit("meet", removal)
+  expect commit("meet", removal) fails Refusal.twin_cleared(_)
+}
+
+test "a competitor's earlier spelling isn't taken for a twin" {
+  _ = commit("meet", :trim("3m", Trim { lowest: 0, highest: 0 }))
+  (enter, remove) = each(
+    (DiveChange.record, DiveChange.withdraw),
+    (DiveChange.set_difficulty, DiveChange.clear_difficulty),
+  )
+  for change in [
+    enter.at(:plain, 1),
+    Name.padded.renamed(:upper),
+    Name.padded.renamed(:plain),
+    Name.padded.renamed(:upper),
+    remove.at(:upper, 1),
+    enter.at(:plain, 1),
+    remove.at(:padded, 1),
+  ] {
+    _ = commit("meet", change)
+  }
+
+  expect load("meet").events["3m"].sheets.is_empty()
+}
