@@ -31,6 +31,8 @@ type Command =
   | withdraw(event: SavedName, competitor: SavedName, judge: SavedName, DiveOptions)
   // set a dive's degree of difficulty, or remove it with `none`
   | difficulty(event: Name, competitor: Name, dd: TypedDifficulty, DiveOptions)
+  // rename a competitor, or join them to another
+  | rename(event: SavedName, old: SavedName, new: Name)
   | show(event: Name?)      // print the averages, with dropped marks in parentheses
   | standings(event: Name)  // print each competitor's place, total and points
 
@@ -68,7 +70,7 @@ fn Command.typed_round(self) -> RoundNumber? {
     :record(_, _, _, _, options) | :correct(_, _, _, _, options) | :withdraw(_, _, _, options) =>
       options.round?.number
     :difficulty(_, _, _, options) => options.round?.number
-    :trim(_, _) | :panel(_, _) | :rounds(_, _) | :show(_) | :standings(_) => none
+    :trim(_, _) | :panel(_, _) | :rounds(_, _) | :rename(_, _, _) | :show(_) | :standings(_) => none
   }
 }
 
@@ -97,7 +99,7 @@ type Judges = List<Name>
   where not it.is_empty(), "needs at least one name",
     names.are_distinct(it), "can't have two names that match"
 
-// Invisible names were once accepted, and a mark that was saved under one can still be withdrawn.
+// Invisible names were once accepted, and what was saved under one can be withdrawn or renamed.
 type SavedName = Text where is_name(it), "can't be blank or have control characters"
 
 fn is_name(text: Str) -> Bool {
@@ -147,6 +149,7 @@ fn run(folder: Path, command: Command) -> Text {
     :withdraw(event, competitor, judge, _) => :withdraw(Slot { event, competitor, judge, round })
     :difficulty(event, competitor, typed, _) =>
       :difficulty(Dive { event, competitor, round }, typed.value)
+    :rename(event, from, to) => :rename(event, from, to)
     :show(event) => return show(folder, event)
     :standings(event) => return show_standings(folder, event)
   }
@@ -173,7 +176,10 @@ spec fn asks_for(command: Command, change: Change) -> Bool {
     :difficulty(dive, difficulty) => command is :difficulty(event, competitor, typed, options)
       and dive == Dive { event, competitor, round: round_meant(options) }
       and difficulty == typed.value
-    :rename(_, _, _) => false
+    :rename(name, from, to) => command is :rename(event, old_name, new_name)
+      and event == name
+      and old_name == from
+      and new_name == to
   }
 }
 

@@ -455,6 +455,159 @@ test "standings need a meet and an event, line up two-digit places, and change n
   })
 }
 
+// A version without `rename` saved these, with Ann and Bo Li each under two names.
+const split_log: List<Text> = [
+  `{"change":{"trim":["3m",{"lowest":1,"highest":1}]},"averages":[]}`,
+  `{"change":{"panel":["3m",["J1","J2","J3"]]},"averages":[]}`,
+  `{"change":{"rounds":["3m",2]},"averages":[]}`,
+  `{"change":{"record":[{"event":"3m","competitor":"Anne","judge":"J1"},9.00]},`
+    + `"averages":[{"competitor":"Anne","average":null}]}`,
+  `{"change":{"difficulty":[{"event":"3m","competitor":"bo li","round":1},2.0]},"averages":[]}`,
+  `{"change":{"record":[{"event":"3m","competitor":"bo li","judge":"J1"},8.00]},`
+    + `"averages":[{"competitor":"bo li","average":null}]}`,
+  `{"change":{"record":[{"event":"3m","competitor":"bo li","judge":"J2"},8.50]},`
+    + `"averages":[{"competitor":"bo li","average":null}]}`,
+  `{"change":{"record":[{"event":"3m","competitor":"bo li","judge":"J3"},7.50]},`
+    + `"averages":[{"competitor":"bo li","average":8.00}]}`,
+  `{"change":{"difficulty":[{"event":"3m","competitor":"Ann","round":1},2.4]},"averages":[]}`,
+  `{"change":{"record":[{"event":"3m","competitor":"Ann","judge":"J2"},7.00]},`
+    + `"averages":[{"competitor":"Ann","average":null}]}`,
+  `{"change":{"record":[{"event":"3m","competitor":"Ann","judge":"J3"},6.00]},`
+    + `"averages":[{"competitor":"Ann","average":null}]}`,
+  `{"change":{"difficulty":[{"event":"3m","competitor":"Anne","round":2},2.0]},"averages":[]}`,
+  `{"change":{"record":[{"event":"3m","competitor":"Anne","judge":"J1","round":2},6.00]},`
+    + `"averages":[{"competitor":"Anne","average":null,"round":2}]}`,
+  `{"change":{"record":[{"event":"3m","competitor":"Anne","judge":"J2","round":2},6.50]},`
+    + `"averages":[{"competitor":"Anne","average":null,"round":2}]}`,
+  `{"change":{"record":[{"event":"3m","competitor":"Anne","judge":"J3","round":2},7.00]},`
+    + `"averages":[{"competitor":"Anne","average":6.50,"round":2}]}`,
+  `{"change":{"difficulty":[{"event":"3m","competitor":"bo li","round":2},3.0]},"averages":[]}`,
+  `{"change":{"difficulty":[{"event":"3m","competitor":"Bo","round":2},2.8]},"averages":[]}`,
+  `{"change":{"record":[{"event":"3m","competitor":"Bo","judge":"J1","round":2},5.00]},`
+    + `"averages":[{"competitor":"Bo","average":null,"round":2}]}`,
+  `{"change":{"record":[{"event":"3m","competitor":"Bo","judge":"J2","round":2},5.50]},`
+    + `"averages":[{"competitor":"Bo","average":null,"round":2}]}`,
+  `{"change":{"record":[{"event":"3m","competitor":"Bo","judge":"J3","round":2},4.00]},`
+    + `"averages":[{"competitor":"Bo","average":5.00,"round":2}]}`,
+  `{"change":{"trim":["Tower",{"lowest":0,"highest":0}]},"averages":[]}`,
+  `{"change":{"record":[{"event":"Tower","competitor":"Anne","judge":"J1"},8.00]},`
+    + `"averages":[{"competitor":"Anne","average":8.00}]}`,
+]
+
+test "a meet from an earlier version has its split competitors joined" with scenarios {
+  scenarios.run(main, autostart: false, () => {
+    write_file("meet/changes.jsonl", split_log.join("\n") + "\n")
+    write_file("meet/head.json", `{"size":2457,"crc32":2696719730}` + "\n")
+    expect scores("rename 3m anne ANN") == printed([
+      "saved",
+      "3m, round 1 of 2 (drops 1 lowest, 1 highest; panel J1, J2, J3)",
+      "bo li  8.00  DD 2.0: 48.00  (J3=7.50)  J1=8.00  (J2=8.50)",
+      "Ann    7.00  DD 2.4: 50.40  (J3=6.00)  J2=7.00  (J1=9.00)",
+      "",
+      "3m, round 2 of 2 (drops 1 lowest, 1 highest; panel J1, J2, J3)",
+      "Ann              6.50  DD 2.0: 39.00  (J1=6.00)  J2=6.50  (J3=7.00)",
+      "bo li  no average yet  DD 3.0: ?      J1=?       J2=?     J3=?",
+      "Bo               5.00  DD 2.8: 42.00  (J3=4.00)  J1=5.00  (J2=5.50)",
+    ])
+    expect scores("standings 3m") == printed([
+      "3m standings",
+      "1  Ann    89.40  50.40  39.00",
+      "2  bo li  48.00  48.00      ?",
+      "3  Bo     42.00      ?  42.00",
+    ])
+    expect scores("rename 3m anne ANN") == refusal("anne has no dive in 3m")
+    expect scores("rename 3M 'BO LI' ' Bo Li '") == printed([
+      "saved",
+      "3m, round 1 of 2 (drops 1 lowest, 1 highest; panel J1, J2, J3)",
+      "Bo Li  8.00  DD 2.0: 48.00  (J3=7.50)  J1=8.00  (J2=8.50)",
+      "Ann    7.00  DD 2.4: 50.40  (J3=6.00)  J2=7.00  (J1=9.00)",
+      "",
+      "3m, round 2 of 2 (drops 1 lowest, 1 highest; panel J1, J2, J3)",
+      "Ann              6.50  DD 2.0: 39.00  (J1=6.00)  J2=6.50  (J3=7.00)",
+      "Bo Li  no average yet  DD 3.0: ?      J1=?       J2=?     J3=?",
+      "Bo               5.00  DD 2.8: 42.00  (J3=4.00)  J1=5.00  (J2=5.50)",
+    ])
+    expect scores("rename 3m Bo 'bo li'") == printed([
+      "saved",
+      "3m, round 1 of 2 (drops 1 lowest, 1 highest; panel J1, J2, J3)",
+      "Bo Li  8.00  DD 2.0: 48.00  (J3=7.50)  J1=8.00  (J2=8.50)",
+      "Ann    7.00  DD 2.4: 50.40  (J3=6.00)  J2=7.00  (J1=9.00)",
+      "",
+      "3m, round 2 of 2 (drops 1 lowest, 1 highest; panel J1, J2, J3)",
+      "Ann    6.50  DD 2.0: 39.00  (J1=6.00)  J2=6.50  (J3=7.00)",
+      "Bo Li  5.00  DD 3.0: 45.00  (J3=4.00)  J1=5.00  (J2=5.50)",
+    ])
+
+    blank = scores("rename 3m Ann ' '")
+    expect blank.exit_code == 2 and blank.stdout == ""
+    expect scores("record 3m Anne J1 5 --round 2") == printed([
+      "saved",
+      "3m, round 2 of 2 (drops 1 lowest, 1 highest; panel J1, J2, J3)",
+      "Anne  no average yet  no DD  J1=5.00  J2=?  J3=?",
+    ])
+    expect scores("show Tower")
+      == printed(["Tower (drops 0 lowest, 0 highest)", "Anne  8.00  J1=8.00"])
+  })
+}
+
+test "a rename needs a meet, an event, a listed dive and a good name, and takes no round"
+    with scenarios {
+  with_meet(() => {
+    log = read_file("meet/changes.jsonl")
+    expect run_command("meat rename 3m Ann Bo")
+      == refusal("there's no meet in meat; `trim` starts one")
+    expect scores("rename 1m Ann Bo") == refusal("there's no event called 1m; `trim` opens one")
+    expect scores("rename 3m Bo Ann") == refusal("Bo has no dive in 3m")
+    for rest in ["", "''", "'\u{200b}'", "'Bo\u{1b}'", "Bo --round 1"] {
+      expect scores("rename 3m Ann {rest}").exit_code == 2
+    }
+
+    expect read_file("meet/changes.jsonl") == log
+  })
+}
+
+// Gives Ann and Anne a row each in round 1, and a mark each from J1 in round 2.
+fn split_ann() {
+  for command in [
+    "rounds 3m 2",
+    "record 3m Anne J4 8 --round 1",
+    "difficulty 3m Anne 2 --round 1",
+    "record 3m Ann J1 5 --round 2",
+    "record 3m Anne j1 5 --round 2",
+  ] {
+    expect scores(command).exit_code == 0
+  }
+}
+
+test "a judge's two different marks in one round stop the rename in every round" with scenarios {
+  remedy = each("correct 3m Anne J1 5", "withdraw 3m Anne J1")
+  with_meet(() => {
+    split_ann()
+    expect scores("correct 3m Anne J1 6 --round 2").exit_code == 0
+    log = read_file("meet/changes.jsonl")
+    expect scores("rename 3m Anne Ann") == refusal(
+      "j1 gave Anne 6.00 and Ann 5.00 in round 2 of 3m; `correct` or `withdraw` one of them first"
+    )
+    expect read_file("meet/changes.jsonl") == log
+
+    expect scores("{remedy} --round 2").exit_code == 0
+    expect scores("rename 3m Anne Ann").stdout
+      == "saved\n{round_heading(1, 2)}"
+        + "Ann  7.50  DD 2.0: 45.00  (J2=6.00)  J1=7.00  J4=8.00  (J3=9.50)\n"
+        + "\n{round_heading(2, 2)}Ann  no average yet  no DD  J1=5.00\n"
+  })
+}
+
+test "a rename mends a name that only an earlier version could save" with scenarios {
+  name = each("\u{200b}", "Bo  Li")
+  with_meet(() => {
+    expect scores("record 3m 'Bo Li' J2 6").exit_code == 0
+    add_first_mark_to_files(name)
+    expect scores("rename 3m '{name}' 'Bo Li'").stdout.lines()[3..]
+      == ["Bo Li  no average yet  J2=6.00    J1=8.00"]
+  })
+}
+
 test "a name that shows as nothing is a usage error" with scenarios {
   name = each("\u{200b}", " \u{feff}\u{a0}\u{2060}", "\u{ad}", "\u{3164}", "\u{2800}", "\u{301}")
   with_meet(() => {
@@ -747,6 +900,7 @@ table Sample | arguments: Str {
   panel      | "meet panel 3m J1 J2 J3"
   rounds     | "meet rounds 3m 2"
   difficulty | "meet difficulty 3m Ann 2.4"
+  rename     | "meet rename 3m Ann Anne"
   show       | "meet show"
   standings  | "meet standings 3m"
 }
@@ -777,6 +931,15 @@ test "whatever fails, a change to a dive in a later round is saved whole or not 
     }
 
     check_survives_faults("meet {command} --round 2")
+  })
+}
+
+test "whatever fails, a rename is saved in every round or in none" with scenarios {
+  set_time_limit(120s)
+  name = each("Ann", "ANNE", "Bo")
+  with_meet(() => {
+    split_ann()
+    check_survives_faults("meet rename 3m Anne {name}")
   })
 }
 
@@ -829,6 +992,15 @@ test "a change to the rounds and a dive that it would refuse take turns" with sc
   with_meet(() => {
     expect scores("rounds 3m {count}").exit_code == 0
     check_concurrent("meet {first}", "meet {second}", reads: ["meet show"])
+  })
+}
+
+test "a rename and a change to either of its names take turns" with scenarios {
+  rival =
+    each("record 3m Ann J4 3 --round 1", "record 3m Anne J2 3 --round 2", "rename 3m Ann Anne")
+  with_meet(() => {
+    split_ann()
+    check_concurrent("meet rename 3m Anne Ann", "meet {rival}", reads: ["meet show"])
   })
 }
 
