@@ -5,7 +5,7 @@ import server/scenarios {
   CommandResult, check_all_or_nothing, check_concurrent, power_loss, read_file, run_command,
   start_command, write_file,
 }
-import ./model { Complaint, Model, Row, Spelling, Spellings, Step }
+import ./model { Complaint, Judge, Model, Row, Spelling, Spellings, Step }
 
 fn scores(arguments: Str) -> CommandResult { run_command("meet {arguments}") }
 
@@ -885,8 +885,53 @@ test "difficulties agree with the model for every two spellings" with scenarios 
   check_against_model(spelled(opening, first) + spelled(later, second))
 }
 
+test "renames agree with the model for every two spellings" with scenarios {
+  (first, second) = (each(Spelling.all), each(Spelling.all))
+  other = Row { ..second_dive, competitor: true }
+  opening: List<Step> = [
+    :trim(false, 0, 0),
+    :rounds(false, 2),
+    :difficulty(first_dive, 11),
+    :record(second_dive, 0, 12),
+  ]
+  later: List<Step> = [
+    :record(other, 0, 13),
+    :rename(false, false, true),
+    :correct(other, 0, 12),
+    :rename(false, true, false),
+    :rename(false, true, false),
+    :rename(false, false, false),
+    :rename(false, false, true),
+    :record(first_dive, 0, 14),
+  ]
+  check_against_model(spelled(opening, first) + spelled(later, second))
+}
+
+// Generated steps seldom give two competitors marks that can be joined, so these use just two
+// scores.
+test "any two competitors' rows join as they do in the model" (
+  entries: List<(Bool, Bool, Judge?, Bool, Spellings)>,
+) with scenarios {
+  filling = entries.map(((competitor, is_first, judge, is_high, spellings)) => {
+    row = Row { event: false, competitor, round: if is_first { 1 } else { 2 } }
+    value = if is_high { 13 } else { 12 }
+    (
+      judge.map(marker => Step.record(row, marker, value)) else Step.difficulty(row, value),
+      spellings,
+    )
+  })
+
+  opening = spelled([:trim(false, 1, 0), :rounds(false, 2)], :lower)
+  check_against_model(opening + filling + spelled([:rename(false, true, false)], :upper))
+}
+
 fn spelled(steps: [Step], spelling: Spelling) -> List<(Step, Spellings)> {
-  steps.map(step => (step, Spellings { event: spelling, competitor: spelling, judge: spelling }))
+  steps.map(
+    step => (
+      step,
+      Spellings { event: spelling, competitor: spelling, judge: spelling, new_name: spelling },
+    )
+  )
 }
 
 // Each kind of command, as it would be run in `with_meet`.

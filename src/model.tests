@@ -3,7 +3,7 @@
 // There are few of each, so that steps often meet and marks often tie.
 type Small = Int where 0 <= it <= 2
 type HalfPoints = Int where 12 <= it <= 21  // The last is over the limit.
-type Judge = Int where 0 <= it <= 4
+pub type Judge = Int where 0 <= it <= 4
 type Tenths = Int where 10 <= it <= 13
 type Rounds = Int where 1 <= it <= 3
 
@@ -23,12 +23,14 @@ pub type Step =
   | panel(event: Bool, judges: Set<Judge>)
   | rounds(event: Bool, count: Rounds)
   | difficulty(row: Row, tenths: Tenths?)
+  | rename(event: Bool, from: Bool, to: Bool)
 
 // How each of a step's names is typed.
 pub data Spellings {
   event: Spelling = :lower,
   competitor: Spelling = :lower,
   judge: Spelling = :lower,
+  new_name: Spelling = :lower,
 }
 
 pub type Spelling = lower | upper | spaced | separate_accent | invisible_end | doubled_space
@@ -60,6 +62,8 @@ pub fn Step.arguments(self, spellings: Spellings) -> Text {
     :rounds(event, count) => "rounds {spellings.event.typed("e{event}")} {count}"
     :difficulty(row, tenths) =>
       "difficulty {spellings.dive_words(row)} {tenths.map(given => degree(given)) else "none"}"
+    :rename(event, from, to) => "rename {spellings.dive_words(Row { event, competitor: from })} "
+      + spellings.new_name.typed("c{to}")
   }
 }
 
@@ -153,6 +157,58 @@ pub fn Model.follow(edit self, step: Step, spellings: Spellings) -> Text {
       @rows.get_or_insert(row.dive(), ModelRow { name }).tenths = tenths
       @unlist_blank_rows()
       @receipt(row)
+    }
+    :rename(event, from, to) => {
+      @check_rename(event, from, to, spellings)
+      typed = Spellings { competitor: spellings.new_name }
+      name = if from == to {
+        typed.competitor.kept("c{to}")
+      } else {
+        @competitor(Row { event, competitor: to }, typed)
+      }
+
+      for row in @rows_of(event, from) { @move_row(row, Row { ..row, competitor: to }, name) }
+      "saved\n" + @shown_event(event)
+    }
+  }
+}
+
+fn Model.rows_of(self, event: Bool, competitor: Bool) -> List<Row> {
+  @rows.keys().filter(row => row.event == event and row.competitor == competitor)
+}
+
+fn Model.move_row(edit self, from: Row, to: Row, name: Text) {
+  moved = ModelRow { ..@rows[from], name }
+  if from == to or not @rows.has(to) {
+    @rows =
+      Map.of_pairs(@rows.map((row, found) => if row == from { (to, moved) } else { (row, found) }))
+    return
+  }
+
+  for judge, mark in moved.marks { _ = @rows[to].marks.get_or_insert(judge, mark) }
+  if @rows[to].tenths is none { @rows[to].tenths = moved.tenths }
+  @rows.retain((row, _) => row != from)
+}
+
+fn Model.check_rename(self, event: Bool, from: Bool, to: Bool, spellings: Spellings) {
+  @check_event(event, spellings)
+  name = @competitor(Row { event, competitor: from }, spellings)
+  rows = @rows_of(event, from)
+  if rows.is_empty() {
+    fail Complaint { message: "{name} has no dive in {@events[event].name}" }
+  }
+
+  for row in rows {
+    other = @rows.get(Row { ..row, competitor: to }) else continue
+    differing = @rows[row].marks.filter(
+      (judge, mark) => other.marks.has(judge) and other.marks[judge].hundredths != mark.hundredths
+    )
+    lowest = differing.entry_list().min_by(each => (each.value.hundredths, each.value.judge[..]))
+      else continue
+    fail Complaint {
+      message: "{lowest.value.judge} gave {name} {points(lowest.value.hundredths)} and {other.name} "
+        + "{points(other.marks[lowest.key].hundredths)} in {@occasion(row)}; "
+        + "`correct` or `withdraw` one of them first",
     }
   }
 }
