@@ -94,3 +94,11 @@ assert "DD 1.0: 22.20" in lines_from("withdraw final F0 j7 --round 20")[2]
 assert len(lines_from("rounds final 20")) == ROUNDS * (FINALISTS + 2)
 lines_from("panel final " + " ".join(f"J{judge}" for judge in range(len(MARKS))))
 check_standings()
+
+# Every finalist has the same marks, so any two can be joined. The second one's difficulties stand.
+assert len(lines_from("rename final F0 Zoe")) == ROUNDS * (FINALISTS + 2)
+assert len(lines_from("rename final F1 ZOE")) == ROUNDS * (FINALISTS + 1)
+tenths["Zoe"] = tenths.pop("f0")
+del tenths["f1"]
+check_standings()
+assert "J0=?" in lines_from("withdraw final ZOE J0 --round 20")[2]
