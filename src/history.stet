@@ -45,7 +45,7 @@ fn followed(take meet: Meet, entry: Entry) -> Meet? {
 }
 
 // Each mark, difficulty, trim, panel and number of rounds is what the last change to name it made
-// it, so none is lost or invented.
+// it, so none is lost or invented. A rename names those of both its competitors.
 pub proof fn last_change_stands(entries: [Entry]) {
   claim if meet_after(entries) is some(meet) {
     (every slot: Slot { meet.score_at(slot) == latest_score(entries, slot) })
@@ -64,6 +64,19 @@ spec fn latest_score(entries: [Entry], slot: Slot) -> Score? {
   match (try entries.last()).change {
     :record(named, score) | :correct(named, score) if named == slot => score
     :withdraw(named) if named == slot => none
+    :rename(event, from, to) if event == slot.event and from != to => {
+      earlier = entries[..entries.size - 1]
+      if slot.competitor == from { return none }
+      has_judge = any judge: Text {
+        names.are_one_name(judge, slot.judge)
+          and latest_score(earlier, Slot { ..slot, judge }) is not none
+      }
+
+      latest_score(
+        earlier,
+        if slot.competitor != to or has_judge { slot } else { Slot { ..slot, competitor: from } },
+      )
+    }
     else => latest_score(entries[..entries.size - 1], slot)
   }
 }
@@ -71,6 +84,13 @@ spec fn latest_score(entries: [Entry], slot: Slot) -> Score? {
 spec fn latest_difficulty(entries: [Entry], dive: Dive) -> Difficulty? {
   match (try entries.last()).change {
     :difficulty(named, difficulty) if named == dive => difficulty
+    :rename(event, from, to) if event == dive.event and from != to => {
+      earlier = entries[..entries.size - 1]
+      if dive.competitor == from { return none }
+      if dive.competitor != to { return latest_difficulty(earlier, dive) }
+      latest_difficulty(earlier, dive)
+        else latest_difficulty(earlier, Dive { ..dive, competitor: from })
+    }
     else => latest_difficulty(entries[..entries.size - 1], dive)
   }
 }

@@ -93,9 +93,15 @@ fn Event.score_for(self, slot: Slot) -> Score? {
 pub fn Meet.apply(edit self, change: Change) {
   claim succeeds == is_allowed(old self, change)
   claim if fails { identical(self, old self) }
-  claim if succeeds {
+  claim if succeeds and change is not :rename(_, _, _) {
     every slot: Slot {
       @score_at(slot) == score_after(change, slot, (old self).score_at(slot))
+    }
+  }
+
+  claim if succeeds and change is :rename(event, from, to) {
+    every slot: Slot {
+      @score_at(slot) == renamed_score(old self, event, from, to, slot)
     }
   }
 
@@ -119,7 +125,7 @@ pub fn Meet.apply(edit self, change: Change) {
 
   claim if succeeds {
     every dive: Dive {
-      @difficulty_of(dive) == difficulty_after(change, dive, (old self).difficulty_of(dive))
+      @difficulty_of(dive) == difficulty_after(old self, change, dive)
     }
   }
 
@@ -135,7 +141,7 @@ pub fn Meet.apply(edit self, change: Change) {
     every dive: Dive { @sheet_of(dive) == (old self).sheet_of(dive) }
   }
 
-  // A change to one dive touches no other.
+  // A change to one dive touches no other, and a rename touches nobody else's.
   claim every dive: Dive {
     change.affects(dive) or @sheet_of(dive) == (old self).sheet_of(dive)
   }
@@ -194,16 +200,52 @@ pub fn Meet.apply(edit self, change: Change) {
       if difficulty is none and sheet.difficulty is none { fail Refusal.no_difficulty(dive) }
       event.set_sheet(key, sheet.with_difficulty(difficulty))
     }
-    :rename(name, from, to) => {
-      edit event = @events.get(name) else fail Refusal.no_event(name)
-      if not event.lists(from) { fail Refusal.no_competitor(name, from) }
-      if from == to { return }
-      if event.conflict_between(from, to) is some((round, mark, other)) {
-        fail Refusal.marks_conflict(Dive { event: name, competitor: from, round }, mark, to, other)
-      }
+    :rename(name, from, to) => @rename(name, from, to)
+  }
+}
 
-      event.rename(from, to)
+fn Meet.rename(edit self, name: Text, from: Text, to: Text) {
+  claim succeeds == can_rename(old self, name, from, to)
+  claim if fails or from == to { identical(self, old self) }
+  claim if succeeds {
+    every slot: Slot {
+      @score_at(slot) == renamed_score(old self, name, from, to, slot)
     }
+  }
+
+  claim if succeeds {
+    every dive: Dive {
+      @difficulty_of(dive) == difficulty_after(old self, :rename(name, from, to), dive)
+    }
+  }
+
+  // No third competitor's dive is touched, and no other event.
+  claim every dive: Dive {
+    if dive.event != name or (dive.competitor != from and dive.competitor != to) {
+      @sheet_of(dive) == (old self).sheet_of(dive)
+    }
+  }
+
+  claim every other: Text {
+    @events.get(other)?.trim == (old @events).get(other)?.trim
+      and @panel_of(other) == (old self).panel_of(other)
+      and @rounds_in(other) == (old self).rounds_in(other)
+  }
+
+  edit event = @events.get(name) else fail Refusal.no_event(name)
+  if not event.lists(from) { fail Refusal.no_competitor(name, from) }
+  if from == to { return }
+  if event.conflict_between(from, to) is some((round, mark, other)) {
+    fail Refusal.marks_conflict(Dive { event: name, competitor: from, round }, mark, to, other)
+  }
+
+  event.rename(from, to)
+  prove every slot: Slot {
+    if slot.event == name {
+      @score_at(slot) == renamed_score(old self, name, from, to, slot)
+    }
+  } by {
+    score_follows_sheets(old self, self, from, to, slot)
   }
 }
 
@@ -233,6 +275,8 @@ fn Event.dive_after(self, last_round: RoundNumber) -> (RoundNumber, Text)? {
 }
 
 pub fn Event.lists(self, competitor: Str) -> Bool {
+  claim result == any round: RoundNumber { @sheets.has((round, competitor)) }
+
   for round in 1..=@round_count {
     if @sheets.has((round, competitor)) { return true }
   }
@@ -242,6 +286,12 @@ pub fn Event.lists(self, competitor: Str) -> Bool {
 
 // Returns a round in which one judge gave these competitors different marks, and the two marks.
 fn Event.conflict_between(self, first: Str, second: Str) -> (RoundNumber, Mark, Mark)? {
+  claim (result is none) == every round: RoundNumber {
+    if @sheets.get((round, first)) is some(a) and @sheets.get((round, second)) is some(b) {
+      a.agrees_with(b)
+    }
+  }
+
   for (round, competitor), sheet in @sheets {
     if competitor != first { continue }
     other = @sheets.get((round, second)) else continue
@@ -254,9 +304,28 @@ fn Event.conflict_between(self, first: Str, second: Str) -> (RoundNumber, Mark, 
 // The map is built again, since a row that only changes its name has to keep its place.
 fn Event.rename(edit self, from: Str, to: Str) {
   proved require from != to
+  claim @trim == old @trim and @panel == old @panel and @round_count == old @round_count
+  claim every key: (RoundNumber, Text) {
+    (old self).is_renamed_sheet(@sheets.get(key), key, from, to)
+  }
 
   var renamed = Map<(RoundNumber, Text), Sheet>()
   for (round, competitor), sheet in @sheets {
+    invariant every key, made in renamed { @is_renamed_sheet(made, key, from, to) }
+    invariant every _, made in renamed { made.trim == @trim and not made.is_blank() }
+    invariant every _, made in renamed {
+      every mark in made.marks { admits(@panel, mark.judge) }
+    }
+
+    invariant every key, _ in @sheets {
+      _rest.has(key)
+        or if key.1 == from {
+          @sheets.has((key.0, to)) or renamed.has((key.0, to))
+        } else {
+          renamed.has(key)
+        }
+    }
+
     if competitor == from {
       if not @sheets.has((round, to)) { renamed[(round, to)] = sheet }
     } else if competitor == to and @sheets.get((round, from)) is some(joining) {
@@ -267,6 +336,22 @@ fn Event.rename(edit self, from: Str, to: Str) {
   }
 
   @sheets = renamed
+}
+
+// This is the sheet that a rename leaves at the key.
+spec fn Event.is_renamed_sheet(
+  self,
+  sheet: Sheet?,
+  key: (RoundNumber, Text),
+  from: Str,
+  to: Str,
+) -> Bool {
+  if key.1 == from { return sheet is none }
+  if key.1 != to { return sheet == @sheets.get(key) }
+  match (@sheets.get(key), @sheets.get((key.0, from))) {
+    (some(kept), some(joining)) => sheet is some(joined) and joined.is_join_of(kept, joining)
+    (kept, joining) => sheet == (kept else joining)
+  }
 }
 
 fn Event.set_trim(edit self, trim: Trim) {
@@ -282,6 +367,15 @@ fn Event.set_trim(edit self, trim: Trim) {
 
 fn Event.set_score(edit self, slot: Slot, score: Score) {
   proved require admits(@panel, slot.judge), slot.round <= @round_count
+  claim @trim == old @trim and @panel == old @panel and @round_count == old @round_count
+  claim @score_for(slot) == score
+  claim every other: Slot {
+    if other.round != slot.round
+        or other.competitor != slot.competitor
+        or other.judge != slot.judge {
+      @score_for(other) == (old self).score_for(other)
+    }
+  }
 
   edit sheet = @sheets.get_or_insert((slot.round, slot.competitor), Sheet(@trim))
   sheet = sheet.with_score(slot.judge, score)
@@ -338,12 +432,16 @@ spec fn is_allowed(meet: Meet, change: Change) -> Bool {
     }
     :difficulty(dive, some(_)) => meet.has_round(dive.event, dive.round)
     :difficulty(dive, none) => meet.difficulty_of(dive) is not none
-    :rename(event, from, to) =>
-      meet.has_competitor(event, from) and (from == to or judges_agree(meet, event, from, to))
+    :rename(event, from, to) => can_rename(meet, event, from, to)
   }
 }
 
-pub spec fn Meet.has_competitor(self, event: Text, competitor: Text) -> Bool {
+spec fn can_rename(meet: Meet, event: Text, from: Text, to: Text) -> Bool {
+  opaque
+  meet.has_competitor(event, from) and (from == to or judges_agree(meet, event, from, to))
+}
+
+spec fn Meet.has_competitor(self, event: Text, competitor: Text) -> Bool {
   any round: RoundNumber { @sheet_of(Dive { event, competitor, round }) is not none }
 }
 
@@ -370,8 +468,32 @@ spec fn score_after(change: Change, slot: Slot, before: Score?) -> Score? {
   }
 }
 
-spec fn difficulty_after(change: Change, dive: Dive, before: Difficulty?) -> Difficulty? {
-  if change is :difficulty(named, difficulty) and named == dive { difficulty } else { before }
+spec fn renamed_score(meet: Meet, event: Text, from: Text, to: Text, slot: Slot) -> Score? {
+  opaque
+  if slot.event != event or from == to { return meet.score_at(slot) }
+  if slot.competitor == from { return none }
+  if slot.competitor != to or meet.has_judge_of(slot) { return meet.score_at(slot) }
+  meet.score_at(Slot { ..slot, competitor: from })
+}
+
+// The slot's dive has a mark from its judge, in any spelling.
+spec fn Meet.has_judge_of(self, slot: Slot) -> Bool {
+  any judge: Text {
+    names.are_one_name(judge, slot.judge) and @score_at(Slot { ..slot, judge }) is not none
+  }
+}
+
+spec fn difficulty_after(meet: Meet, change: Change, dive: Dive) -> Difficulty? {
+  before = meet.difficulty_of(dive)
+  match change {
+    :difficulty(named, difficulty) if named == dive => difficulty
+    :rename(event, from, to) if event == dive.event and from != to => {
+      if dive.competitor == from { return none }
+      if dive.competitor != to { return before }
+      before else meet.difficulty_of(Dive { ..dive, competitor: from })
+    }
+    else => before
+  }
 }
 
 spec fn trim_after(change: Change, event: Text, before: Trim?) -> Trim? {
@@ -388,5 +510,39 @@ spec fn rounds_after(change: Change, event: Text, before: RoundCount?) -> RoundC
     :rounds(named, count) if named == event => count
     :trim(named, _) if named == event and before is none => 1
     else => before
+  }
+}
+
+proof fn score_follows_sheets(before: Meet, after: Meet, from: Text, to: Text, slot: Slot) {
+  require from != to
+  require before.events.get(slot.event) is some(event)
+    and event.is_renamed_sheet(after.sheet_of(slot.dive()), (slot.round, slot.competitor), from, to)
+  claim after.score_at(slot) == renamed_score(before, slot.event, from, to, slot)
+
+  if before.sheet_of(slot.dive()) is some(kept) {
+    prove every judge: Text {
+      before.score_at(Slot { ..slot, judge }) == kept.score_from(judge)
+    }
+
+    prove before.has_judge_of(slot) == kept.is_marked_by(slot.judge)
+    if slot.competitor == to
+        and before.sheet_of(Dive { ..slot.dive(), competitor: from }) is some(joining)
+        and after.sheet_of(slot.dive()) is some(joined) {
+      prove joined.has_joined_score(kept, joining, slot.judge)
+    }
+  } else {
+    prove not before.has_judge_of(slot)
+  }
+}
+
+// Whatever rows it joins, a rename never loses a judge's mark or changes what they gave.
+pub proof fn rename_loses_no_mark(meet: Meet, from: Text, to: Text, slot: Slot) {
+  require can_rename(meet, slot.event, from, to), meet.score_at(slot) is not none
+
+  spec competitor = if slot.competitor == from { to } else { slot.competitor }
+  claim any judge: Text {
+    names.are_one_name(judge, slot.judge)
+      and renamed_score(meet, slot.event, from, to, Slot { ..slot, competitor, judge })
+        == meet.score_at(slot)
   }
 }

@@ -206,7 +206,13 @@ fn spelling(known: [Text], typed: Str) -> Text {
   known.first_where(name => key(name) == typed_key) else trimmed
 }
 
-pub fn matches(a: Str, b: Str) -> Bool { a == b or key(a) == key(b) }
+pub fn matches(a: Str, b: Str) -> Bool {
+  claim result == are_one_name(a, b)
+
+  a == b or key(a) == key(b)
+}
+
+pub spec fn are_one_name(a: Str, b: Str) -> Bool { key(a) == key(b) }
 
 // Whether the name matches any of these. It's usually spelled the same, which is quicker to find.
 pub fn is_among(name: Str, known: [Text]) -> Bool {

@@ -83,16 +83,60 @@ pub fn Sheet.with_difficulty(take self, difficulty: Difficulty?) -> Sheet {
 
 // Adds what the other sheet has and this one lacks: a difficulty, and other judges' marks.
 pub fn Sheet.joined_by(self, other: Sheet) -> Sheet {
+  claim result.is_join_of(self, other)
+  claim @is_blank() or not result.is_blank()
+  claim every mark in result.marks { @marks.has(mark) or other.marks.has(mark) }
+
   added = other.marks.filter(mark => not @has_judge(mark.judge))
-  ranked(@trim, @marks + added, @difficulty else other.difficulty)
+  joined = ranked(@trim, @marks + added, @difficulty else other.difficulty)
+  prove every judge: Text { joined.has_joined_score(self, other, judge) } by {
+    joined_score(joined, self, other, judge)
+  }
+
+  joined
+}
+
+pub spec fn Sheet.is_join_of(self, kept: Sheet, joining: Sheet) -> Bool {
+  @trim == kept.trim
+    and @difficulty == (kept.difficulty else joining.difficulty)
+    and every judge: Text { @has_joined_score(kept, joining, judge) }
+}
+
+pub spec fn Sheet.has_joined_score(self, kept: Sheet, joining: Sheet, judge: Text) -> Bool {
+  opaque
+  @score_from(judge)
+    == if kept.is_marked_by(judge) { kept.score_from(judge) } else { joining.score_from(judge) }
+}
+
+proof fn joined_score(joined: Sheet, kept: Sheet, joining: Sheet, judge: Text) {
+  require every mark in kept.marks { joined.marks.has(mark) }
+  require every mark in joining.marks { kept.is_marked_by(mark.judge) or joined.marks.has(mark) }
+  require every mark in joined.marks {
+    kept.marks.has(mark) or (joining.marks.has(mark) and not kept.is_marked_by(mark.judge))
+  }
+
+  claim joined.has_joined_score(kept, joining, judge)
+
+  prove if kept.is_marked_by(judge) { joined.score_from(judge) == kept.score_from(judge) }
+  prove if not kept.is_marked_by(judge) { joined.score_from(judge) == joining.score_from(judge) }
 }
 
 fn Sheet.has_judge(self, judge: Str) -> Bool {
+  claim result == @is_marked_by(judge)
+
   @marks.any(mark => names.matches(mark.judge, judge))
+}
+
+pub spec fn Sheet.is_marked_by(self, judge: Str) -> Bool {
+  any name: Text {
+    names.are_one_name(name, judge) and @score_from(name) is not none
+  }
 }
 
 // Returns a mark from each sheet, if one judge gave them different ones.
 pub fn Sheet.conflict_with(self, other: Sheet) -> (Mark, Mark)? {
+  claim (result is none) == @agrees_with(other)
+
   for own in @marks {
     for mark in other.marks {
       if mark.score != own.score and names.matches(mark.judge, own.judge) { return (own, mark) }
@@ -105,7 +149,7 @@ pub fn Sheet.conflict_with(self, other: Sheet) -> (Mark, Mark)? {
 pub spec fn Sheet.agrees_with(self, other: Sheet) -> Bool {
   every own in @marks {
     every mark in other.marks {
-      if names.matches(mark.judge, own.judge) { mark.score == own.score }
+      if names.are_one_name(mark.judge, own.judge) { mark.score == own.score }
     }
   }
 }
