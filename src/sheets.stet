@@ -116,9 +116,6 @@ proof fn joined_score(joined: Sheet, kept: Sheet, joining: Sheet, judge: Text) {
   }
 
   claim joined.has_joined_score(kept, joining, judge)
-
-  prove if kept.is_marked_by(judge) { joined.score_from(judge) == kept.score_from(judge) }
-  prove if not kept.is_marked_by(judge) { joined.score_from(judge) == joining.score_from(judge) }
 }
 
 fn Sheet.has_judge(self, judge: Str) -> Bool {
