@@ -58,10 +58,21 @@ once. It has none until it has a difficulty, an average and a mark from every ju
     1  Ann  43.20  43.20  ?
     2  Bo    0.00      ?  ?
 
+### Renaming a competitor
+    scores meet rename 3m Bo "Bo Li"              # event, old name, new name
+
+This moves Bo's marks and difficulties to the new name in every round, and prints the event. It can
+also change a spelling, such as `ann` to `Ann`. The old name isn't remembered.
+
+If the new name is another competitor's, the two become one, with that one's spelling. Where both have
+a row, the marks join the new name's row, and its difficulty stands if it has one. A judge who gave
+both rows the same mark counts once. If the two marks differ, the rename is refused and says where:
+`correct` or `withdraw` one of them, and run it again.
+
 ### Saving and exit codes
 A change prints `saved` once it's on the disk. If you didn't see that, run the command again, which
-does no harm: a `withdraw` or a `none` that had been saved is then refused. Several commands can run
-at once.
+does no harm: a `withdraw` or a `none` that had been saved is then refused, and a `rename` is refused
+or changes nothing. Several commands can run at once.
 
 | Exit code | Meaning |
 |-|-|
@@ -73,8 +84,9 @@ at once.
 
 ## The files
 - `changes.jsonl` has a line of JSON for each change, which also holds the averages that it led to.
-  Points and totals aren't saved, but worked out each time. A version without `panel`, `rounds` or
-  `difficulty` takes a meet in which that command was used for damaged, and leaves it alone.
+  Points and totals aren't saved, but worked out each time. A version without `panel`, `rounds`,
+  `difficulty` or `rename` takes a meet in which that command was used for damaged, and leaves it
+  alone.
 - `head.json` has the size and the CRC-32 of the part of that log that's committed.
 
 A change is added to the log and synced, and is then committed by replacing the head atomically.
@@ -92,7 +104,8 @@ for 2,000 marks, and 0.6 to 0.8 s and 230 MB for a million.
 
 In src/, sheets.stet has the averages, points.stet the points, standings.stet the places, meets.stet
 the changes, names.stet the matching of names and journal.stet the files. store.stet is the engine
-that joins them, and history.stet says what a log means, for its claims.
+that joins them, twins.stet keeps a repeated command off a second name that matches, and history.stet
+says what a log means, for the engine's claims.
 
 ## What's proved
 Each proof is about calls that end without a panic or running out of memory.
@@ -113,6 +126,11 @@ Each proof is about calls that end without a panic or running out of memory.
   no average.
 - A judge has at most one mark for a dive. Recording never replaces a mark with another, and
   correcting or withdrawing needs one to be there.
+- A rename moves the old name's marks and difficulties to the new name in every round. Where both
+  have a difficulty, or a mark from one judge, the new name's stands. No judge's mark is lost or
+  changed in value, and no third competitor's dive or other event is touched. It's refused in memory
+  just if the old name has no dive in the event, or a judge gave the two different marks in one round.
+  Which matching spelling each typed name gets is only tested.
 - In an event with a panel, every mark's judge matches a name on it, in any meet that loads. A new
   mark takes the panel's spelling. Setting a panel changes no mark and no average, and is refused in
   memory just if the event is unknown or a judge who has a mark there is left out.
