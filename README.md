@@ -108,52 +108,63 @@ that joins them, twins.stet keeps a repeated command off a second name that matc
 says what a log means, for the engine's claims.
 
 ## What's proved
-Each proof is about calls that end without a panic or running out of memory.
+These limits apply to all the rules below:
+- They hold for commands that end without a panic or running out of memory.
+- Which spellings count as one name is only tested. Two spellings that don't match are two people,
+  so a judge who's entered under both has two marks.
+- The numbers are proved, but printing them is only tested.
 
-- Every average in memory is the mean of the marks that remain once the event's numbers of lowest
-  and highest are dropped, to the nearest hundredth. There's none exactly when no mark would remain.
-  It's never outside the range of the marks that count.
-- A dive has points just while it has a difficulty, an average and a mark from a name that matches
-  each judge on any panel. They're the exact product, to the nearest hundredth, halves up.
-- The standings are worked out from the meet as it was loaded. They have one row for each competitor
-  with a listed dive, with each round's points, and its total is their sum. A place is one more than
-  the number of higher totals, so a higher total always has a better place. Rows are in order of
-  total, and then of name.
-- Every listed dive has a mark or a difficulty, and is in one of its event's rounds. Setting the
-  rounds is refused in memory just if the event is unknown or a listed dive's round would go. A
-  change to a dive without `--round` only succeeds in an event with one round.
-- A change to one dive touches no other dive. Setting the rounds or a difficulty changes no mark and
-  no average.
-- A judge has at most one mark for a dive. Recording never replaces a mark with another, and
-  correcting or withdrawing needs one to be there.
+### Averages, points and standings
+- Every average is the mean of the marks that remain once the event's numbers of lowest and highest
+  are dropped, to the nearest hundredth. There's none exactly when no mark would remain. It's never
+  outside the range of the marks that count.
+- A dive has points exactly when it has a difficulty, an average and a mark from each judge on any
+  panel. They're the exact mean times 3 times the difficulty, to the nearest hundredth, halves up.
+- The standings have one row for each competitor with a dive in the event, with each round's points
+  and their total. A place is one more than the number of higher totals, so a higher total always has
+  a better place. Rows are in order of total, and then of name.
+
+### Changes
+- Once the command line has been parsed, the change that's saved is the one that was typed, with the
+  same numbers and matching names. Its mark is from 0 to 10. A panel has the typed names in their
+  order, less outer spaces.
+- A change does what it names, and leaves every other mark, difficulty, trim, panel and number of
+  rounds alone. A change to one dive touches no other dive. Setting a panel, the rounds or a
+  difficulty changes no mark and no average.
+- A change that doesn't fit the meet leaves it as it was in memory. That a refused command saves
+  nothing to the files is only tested.
+- Recording never replaces a mark with another, and correcting or withdrawing needs one to be there.
+- In a meet that this version started, a judge has at most one mark for a dive, an event has one
+  spelling, and so does each competitor in it. An earlier version may have saved one name in two
+  spellings. They stay apart, and the marks under both count.
+- Every listed dive has a mark or a difficulty, and is in one of its event's rounds. A change to a
+  dive without `--round` only succeeds in an event with one round.
+- In an event with a panel, every mark is from a judge on it. A newly recorded mark takes the panel's
+  spelling, and earlier marks keep theirs.
 - A rename moves the old name's marks and difficulties to the new name in every round. Where both
-  have a difficulty, or a mark from one judge, the new name's stands. No judge's mark is lost or
-  changed in value, and no third competitor's dive or other event is touched. It's refused in memory
-  just if the old name has no dive in the event, or a judge gave the two different marks in one round.
-  Which matching spelling each typed name gets is only tested.
-- In an event with a panel, every mark's judge matches a name on it, in any meet that loads. A new
-  mark takes the panel's spelling. Setting a panel changes no mark and no average, and is refused in
-  memory just if the event is unknown or a judge who has a mark there is left out.
-- No change gives an event, a competitor in any of its rounds or one of a dive's judges a second
-  spelling, if the meet had none before. A new meet has none. Which spellings count as one name is
-  only tested, and a log from an earlier version isn't checked for them. A panel may spell a judge
-  unlike their marks.
-- Once the command line has been parsed, the change that's saved has the kind, the round, the mark,
-  the difficulty and the counts that were typed, and names that match the typed ones. That mark is
-  from 0 to 10. A panel has the typed names in their order, less outer spaces.
-- In memory, a change does just what it names and leaves every other mark, difficulty, trim, panel
-  and number of rounds alone. A refused one changes nothing.
+  have a difficulty, the new name's stands. Where one judge gave both the same mark, it counts once.
+  No other mark is lost, none changes in value, and no third competitor's dive or other event is
+  touched. Which spelling the new name gets is only tested.
+- The changes below are always refused. That valid commands are accepted is only tested.
+  - Removing a round that has a listed dive.
+  - Setting a panel that leaves out a judge who has a mark in the event.
+  - Renaming a competitor who has no dive in the event, or joining two to whom one judge gave
+    different marks in the same round.
+
+### Saving and loading
+The *committed* lines are the part of the log that head.json covers. The proofs trust that head.json
+is the latest one, and that the disk gives back what was written. That a saved change survives a
+crash is only tested.
+
 - A change is written as one line, which reads back as that change with its averages. Each of those
   is the trimmed average of that dive's marks, and every average that moved is among them.
 - The line goes just past the committed ones, and the new head has the size and the checksum of them
   all. The line is synced before the head is saved, and `saved` is printed after both.
-- The meet that's loaded is the one that the committed lines make, in order, so each mark,
-  difficulty, trim, panel and number of rounds is as the last change to name it left it. With a
-  change's line added, they always load, as the meet that the change left. That the disk gives back
-  what was written is only tested.
-- Recovery only cuts the log at the end of the committed lines, and never if it found a second change
-  past them. Finding that one is only tested. It removes and rewrites nothing else, and syncs the
-  folder before a line is added.
+- Loading follows the committed lines in order, so each mark, difficulty, trim, panel and number of
+  rounds is as the last change to it left it. Once a change is committed, the log loads as the meet
+  which that change left.
+- Recovery only cuts off what's past the committed lines, and syncs the folder before a line is added.
+  It cuts nothing if it finds more than one change there. Finding them is only tested.
 - A change takes the folder's lock, for itself alone, before it reads the head. That it keeps the lock
   to the end is only tested.
 - Committed lines with one byte changed never match their head.
@@ -172,7 +183,8 @@ match.
 - That commands which run at once don't disturb each other, and that damage and an old head are
   reported.
 - That a meet from an earlier version opens with the same marks and averages, in round 1.
-- That a valid command is accepted, and that one which is run again does nothing more.
+- That a valid command is accepted, that a refused one saves nothing, and that one which is run again
+  does nothing more.
 - Parsing the command line, which names match or are blank, breaking ties between marks, the order
   of a round's rows, and all that's printed, including the `?` cells and the digits of points.
   Generated commands, in varied spellings, are run beside the model in src/model.tests. Each one's
