@@ -1,9 +1,7 @@
 # Notes
 
 ## Open questions about the spec
-- What should `rename` do if one judge gave OLD and NEW different marks in the same round? The ticket
-  says that the marks join, but rule 5 allows neither keeping both nor dropping one. So the whole
-  rename is refused, with exit 1, until one of the two is corrected or withdrawn.
+None.
 
 ## Rules that must always hold
 1. Once I've been told that a change is saved, it's there after any crash, even one during recovery.
@@ -53,6 +51,7 @@
   unless they're renamed. A judge's spelling is kept for each dive.
 - A renamed row keeps its place, and two rows that join take NEW's. If a judge gave both the same
   mark, it counts once, with the judge spelled as in NEW's row.
+- A rename is refused whole, with exit 1, if one judge gave OLD and NEW different marks in a round.
 - `rename` takes any EVENT and OLD that `withdraw` would, so it can mend an invisible name.
 - Names match whatever their case, the spaces around them and any invisible characters in them, such
   as U+200B, and keep their first spelling. A run of spaces of any kind, such as no-break ones,
