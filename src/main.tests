@@ -749,6 +749,28 @@ test "an old head is reported by every command, and no later mark is erased" wit
   })
 }
 
+const two_mark_log: List<Text> = [
+  `{"change":{"trim":["3m",{"lowest":0,"highest":0}]},"averages":[]}`,
+  `{"change":{"record":[{"event":"3m","competitor":"Ann","judge":"J1"},7.00]},`
+    + `"averages":[{"competitor":"Ann","average":7.00}]}`,
+  `{"change":{"record":[{"event":"3m","competitor":"Bo","judge":"J1"},8.00]},`
+    + `"averages":[{"competitor":"Bo","average":8.00}]}`,
+]
+
+fn meet_files() -> (Text?, Text?) {
+  (read_file("meet/changes.jsonl"), read_file("meet/head.json"))
+}
+
+test "a refusal under a head that's one change old doesn't erase that change" with scenarios {
+  scenarios.run(main, autostart: false, () => {
+    write_file("meet/changes.jsonl", two_mark_log.join("\n") + "\n")
+    write_file("meet/head.json", `{"size":191,"crc32":1718866055}` + "\n")
+    before = meet_files()
+    expect scores("withdraw 3m Cy J1") == refusal("J1 hasn't marked Cy in 3m")
+    expect meet_files() == before
+  })
+}
+
 test "a change stays saved if nobody reads the answer" with scenarios {
   with_meet(() => {
     process = start_command("meet record 3m Bo J1 8")
