@@ -4,6 +4,7 @@
 // are saved together or not at all.
 part history, twins
 
+import io
 import json { Json }
 import ./journal { JournalError }
 import ./meets { Change, Dive, Event, Meet, Panel, Refusal, RoundCount, RoundNumber, Slot }
@@ -76,6 +77,17 @@ pub fn commit(folder: Path, requested: Change, is_round_assumed: Bool = false) -
         and records(opened.1 + line.bytes + ['\n'], result.meet)
     }
   }
+
+  // A change that's refused touches no file.
+  claim never uses files except [
+    files.read,
+    io.lock,
+    io.sync,
+    journal.create,
+    journal.Writer.append,
+  ]
+  claim if fails Refusal(_) { journal.create never called and journal.Writer.append never called }
+  claim if requested is not :trim(_, _) { journal.create never called }
 
   claim journal.open.calls.size <= 1
   claim journal.Writer.append.calls.size <= 1

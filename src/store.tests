@@ -86,6 +86,20 @@ test "a refused change writes nothing" {
   expect Fs.files == before
 }
 
+test "a change that isn't saved leaves every file alone, whatever a crash left" (
+  change: Change,
+  is_round_assumed: Bool,
+  has_marks: Bool,
+  leftover: List<u8>?,
+) {
+  journal.create("meet")
+  if has_marks { _ = commit_two_marks() }
+  if leftover is some(end) { Fs.files.get_or_insert("meet/changes.jsonl", []).extend(end) }
+
+  before = copy Fs.files
+  _ = commit("meet", change, is_round_assumed) catch _ { expect Fs.files == before }
+}
+
 test "any name survives being saved" (name: Text) {
   _ = commit("meet", :trim(name, Trim { lowest: 0, highest: 0 }))
   slot = Slot { event: name, competitor: "{name}\n.", judge: name }
