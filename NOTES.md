@@ -10,7 +10,7 @@ None.
 4. Just as many marks as I chose are dropped from each end, and they're the lowest and the highest.
 5. A judge has one mark for a dive, and only a correction changes it.
 6. A change touches no mark but those that I named, a change to one dive touches no other dive,
-   and a refused change touches nothing.
+   and a refused command changes no byte of my meet's files.
 7. If the files are damaged I'm told so. I'm never shown wrong or missing marks as if all were well.
    The one exception is a head.json that's exactly one change old, which is taken for a crash, since
    the files can't tell the two apart.

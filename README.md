@@ -91,8 +91,9 @@ or changes nothing. Several commands can run at once.
 
 A change is added to the log and synced, and is then committed by replacing the head atomically.
 So a crash leaves at most one change past the head's size: `show` ignores it, and the next change
-cuts it off. A second change there means that head.json is an old one. That's damage, as is anything
-wrong before the head's size, and every command then refuses to go on.
+that's accepted cuts it off. A refused command leaves both files as they were. A second change there
+means that head.json is an old one. That's damage, as is anything wrong before the head's size, and
+every command then refuses to go on.
 
 To back up a meet, copy both files while no change is running, as `flock meet cp -r meet backup`
 does, and restore them together. A head that's just one change old looks like a crash, and loses
@@ -131,8 +132,7 @@ These limits apply to all the rules below:
 - A change does what it names, and leaves every other mark, difficulty, trim, panel and number of
   rounds alone. A change to one dive touches no other dive. Setting a panel, the rounds or a
   difficulty changes no mark and no average.
-- A change that doesn't fit the meet leaves it as it was in memory. That a refused command saves
-  nothing to the files is only tested.
+- A change that doesn't fit the meet leaves it as it was, and writes to no file.
 - Recording never replaces a mark with another, and correcting or withdrawing needs one to be there.
 - In a meet that this version started, a judge has at most one mark for a dive, an event has one
   spelling, and so does each competitor in it. An earlier version may have saved one name in two
@@ -183,8 +183,7 @@ match.
 - That commands which run at once don't disturb each other, and that damage and an old head are
   reported.
 - That a meet from an earlier version opens with the same marks and averages, in round 1.
-- That a valid command is accepted, that a refused one saves nothing, and that one which is run again
-  does nothing more.
+- That a valid command is accepted, and that one which is run again does nothing more.
 - Parsing the command line, which names match or are blank, breaking ties between marks, the order
   of a round's rows, and all that's printed, including the `?` cells and the digits of points.
   Generated commands, in varied spellings, are run beside the model in src/model.tests. Each one's

@@ -34,7 +34,6 @@ pub table JournalError | message: Str {
 pub type Writer {
   folder: Path,
   lock: io.Lock,
-  log: io.File,
   head: Head,
   pub readonly lines: ProofOnly<List<u8>>,  // those that are committed
 }
@@ -91,7 +90,7 @@ pub fn read(folder: Path) -> List<u8> {
   lines
 }
 
-// Waits for the turn, recovers from any crash, and returns the committed lines too.
+// Waits for the turn, and returns the committed lines too. It changes no file.
 pub fn open(folder: Path) -> (Writer, List<u8>) {
   claim before read_head(_) { has_turn(folder) }
   claim before read_log(from, head) { from == folder and last read_head(folder) returned head }
@@ -99,28 +98,11 @@ pub fn open(folder: Path) -> (Writer, List<u8>) {
     last read_log returned log and result.1 == log.0 and result.0.lines == log.0
   }
 
-  claim if succeeds {
-    result.0.folder == folder and result.0.log.name == log_in(folder).display()
-  }
+  claim if succeeds { result.0.folder == folder and io.sync(folder) returned _ }
 
-  // The folder is synced before the writer can add a line.
-  claim if succeeds {
-    any io.open_to_write(path, may_create, is_durable) returned _ {
-      path == log_in(folder) and may_create and is_durable
-    }
-  }
-
-  // Recovery never erases a committed byte, or a second line.
-  claim never uses files except [
-    files.read,
-    io.lock,
-    io.open_to_write,
-    io.File.size,
-    io.File.resize,
-  ]
-  claim before io.File.resize(_, size) {
-    last read_log returned log and size == log.0.size and not has_second_line(log.1)
-  }
+  // A writer cuts off what's past the head, so there's none if that includes a second line.
+  claim if succeeds { last read_log returned log and not has_second_line(log.1) }
+  claim never uses files except [files.read, io.lock, io.sync]
 
   lock = io.lock(lock_in(folder)) catch io.Error { reason: :missing, .. } {
     fail JournalError.no_journal
@@ -130,25 +112,26 @@ pub fn open(folder: Path) -> (Writer, List<u8>) {
   (lines, leftover) = read_log(folder, head)
   if has_second_line(leftover) { fail JournalError.stale_head }
 
-  // Both steps of recovery are safe to repeat. Opening the log syncs the folder, which makes the
-  // head durable if its writer was killed just after replacing it. Then any uncommitted end goes.
-  log = io.open_to_write(log_in(folder))
-  if log.size() > head.size { log.resize(head.size) }
+  // This makes the head durable if its writer was killed just after replacing it. Even a refusal
+  // needs that, since it's how a `withdraw` that's run again says that the first one was saved.
+  io.sync(folder)
 
-  (Writer { folder, lock, log, head, lines: proof_only(lines) }, lines)
+  (Writer { folder, lock, head, lines: proof_only(lines) }, lines)
 }
 
-// The line is durable when this returns. After a failure it may or may not be committed, so this
-// ends the turn, and the next one finds out which.
+// The line takes the place of anything that a crash left, and is durable when this returns. After a
+// failure it may or may not be committed, so this ends the turn, and the next one finds out which.
 pub fn Writer.append(take self, line: Str) {
   require not line.has('\n')
   claim before io.save(_, _, _) { last io.File.sync returned _ }
   claim before io.File.write_at(file, at, written) {
-    file.name == old @log.name and at == old @head.size and written == "{line}\n".bytes
+    file.name == log_in(old @folder).display()
+      and at == old @head.size
+      and written == "{line}\n".bytes
   }
 
   claim before io.File.sync(file) {
-    file.name == old @log.name and last io.File.write_at returned _
+    file.name == log_in(old @folder).display() and last io.File.write_at returned _
   }
 
   claim if succeeds { io.save returned _ }
@@ -158,14 +141,31 @@ pub fn Writer.append(take self, line: Str) {
     folder == old @folder and describes(head, old @lines + line.bytes + ['\n'])
   }
 
-  claim never uses files except [io.File.write_at, io.File.sync, save_head]
+  // A new log's name is durable before a head covers any of it.
+  claim before io.open_to_write(path, may_create, is_durable) {
+    path == log_in(old @folder) and may_create and (is_durable or old @head.size > 0)
+  }
+
+  // Recovery never erases a committed byte.
+  claim before io.File.resize(_, size) { size == old @head.size and io.File.write_at never called }
+  claim never uses files except [
+    io.open_to_write,
+    io.File.size,
+    io.File.resize,
+    io.File.write_at,
+    io.File.sync,
+    save_head,
+  ]
+
+  log = io.open_to_write(log_in(@folder), durable: @head.size == 0)
+  if log.size() > @head.size { log.resize(@head.size) }
 
   record = "{line}\n"
 
   // Carrying on from the old checksum gives the checksum of the whole log.
   proof crc.crc32_of_concatenation(0, @lines, record.bytes)
-  @log.write_at(@head.size, record)
-  @log.sync()
+  log.write_at(@head.size, record)
+  log.sync()
   save_head(@folder, Head { size: @head.size + record.size, crc32: crc.crc32(@head.crc32, record) })
 }
 

@@ -86,7 +86,8 @@ pub fn commit(folder: Path, requested: Change, is_round_assumed: Bool = false) -
     journal.create,
     journal.Writer.append,
   ]
-  claim if fails Refusal(_) { journal.create never called and journal.Writer.append never called }
+  claim if fails Refusal(_) { journal.create never called }
+  claim if journal.Writer.append called { succeeds or fails io.Error(_) }
   claim if requested is not :trim(_, _) { journal.create never called }
 
   claim journal.open.calls.size <= 1

@@ -192,6 +192,17 @@ test "a change that stops partway, and a power cut in the next, lose nothing tha
   expect meet.score_at(ann("d".repeat(5000))) == 8 or not is_acknowledged
 }
 
+test "a withdrawal that's refused for having been made already outlasts a power cut" {
+  _ = commit_two_marks()
+  Fs.failing_changes = [each(0..10)]
+  _ = commit("meet", :withdraw(ann("b"))) catch io.Error(_) {}
+  Fs.failing_changes = []
+
+  _ = commit("meet", :withdraw(ann("b"))) catch Refusal.no_mark(_) {}
+  Disk.restart(each(0..10))
+  expect load("meet").score_at(ann("b")) is none
+}
+
 // The first three match, and an earlier version could save a mark under each.
 table Name | text: Str {
   plain    | "a"
