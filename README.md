@@ -82,6 +82,9 @@ or changes nothing. Several commands can run at once.
 | 3 | The files are damaged, or the disk failed. After a disk failure, the change may or may not be saved |
 | 4 | Done, but the output was lost |
 
+### Backing up
+    flock meet cp -r meet backup
+
 ## The files
 - `changes.jsonl` has a line of JSON for each change, which also holds the averages that it led to.
   Points and totals aren't saved, but worked out each time. A version without `panel`, `rounds`,
@@ -95,10 +98,9 @@ that's accepted cuts it off. A refused command leaves both files as they were. A
 means that head.json is an old one. That's damage, as is anything wrong before the head's size, and
 every command then refuses to go on.
 
-To back up a meet, copy both files while no change is running, as `flock meet cp -r meet backup`
-does, and restore them together. A head that's just one change old looks like a crash, and loses
-that change. If an older one is reported, put the right head back, or write one with the size and
-the CRC-32 of the log's whole lines.
+The two files have to be kept together. A head that's just one change old looks like a crash, so that
+change is hidden, and is lost once another is saved. If an older one is reported, put the right head
+back, or write one with the size and the CRC-32 of the log's whole lines.
 
 Each command reads the whole log, and checks every stored average against the marks. That took 3 ms
 for 2,000 marks, and 0.6 to 0.8 s and 230 MB for a million.
