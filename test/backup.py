@@ -1,5 +1,6 @@
 #!/usr/bin/env python3
 """Backs up meets with the command that README.md gives."""
+import itertools
 import os
 import re
 import subprocess
@@ -24,6 +25,10 @@ def shell(command):
     subprocess.run(command, shell=True, check=True)
 
 
+def fails(command):
+    return subprocess.run(command, shell=True, capture_output=True).returncode != 0
+
+
 def record(competitor):
     shell(f'"$PROGRAM" meet record 3m {competitor} J1 7 > /dev/null')
 
@@ -40,6 +45,26 @@ def start_meet():
     record("Ann")
 
 
+def files(folder):
+    return [Path(folder, name).read_bytes() for name in ["changes.jsonl", "head.json"]]
+
+
+MEETS = {
+    "a folder": ":",
+    "a link": "mv meet real && ln -s real meet",
+    "a crashed one": "printf torn >> meet/changes.jsonl",
+}
+EARLIER_BACKUPS = {
+    "none": ":",
+    "an empty folder": "mkdir backup",
+    "a copy": "cp -rL meet backup",
+    "hard links": "cp -rlL meet backup",
+    "a link to the meet": "ln -s meet backup",
+    "links to its files": 'mkdir backup && ln -s "$PWD"/meet/* backup',
+    "a link to another folder": "mkdir other && ln -s other backup",
+}
+
+
 class Backups(unittest.TestCase):
     def test_a_second_backup_replaces_the_first(self):
         start_meet()
@@ -48,6 +73,30 @@ class Backups(unittest.TestCase):
         shell(BACK_UP)
         shell("cp backup/changes.jsonl backup/head.json meet")
         self.assertEqual(competitors(), ["Ann", "Bo"])
+
+    def test_each_backup_is_a_separate_copy_of_the_meet_as_it_stands(self):
+        for meet, earlier in itertools.product(MEETS, EARLIER_BACKUPS):
+            with self.subTest(meet=meet, earlier=earlier):
+                start_meet()
+                shell(MEETS[meet])
+                shell(EARLIER_BACKUPS[earlier])
+                for competitor in ["Bo", "Cy", "Di"]:
+                    saved = files("meet")
+                    shell(BACK_UP)
+                    self.assertEqual(files("meet"), saved)
+                    record(competitor)
+                    self.assertEqual(files("backup"), saved)
+
+    def test_a_backup_that_fails_keeps_the_last_one(self):
+        for loss in ["meet", "meet/head.json", "meet/changes.jsonl"]:
+            with self.subTest(loss=loss):
+                start_meet()
+                shell(BACK_UP)
+                saved = files("backup")
+                record("Bo")
+                shell(f"rm -r {loss}")
+                self.assertTrue(fails(BACK_UP))
+                self.assertEqual(files("backup"), saved)
 
 
 unittest.main()
