@@ -24,6 +24,8 @@ None.
 13. A rename is saved in every round or in none, whenever the process is killed.
 14. After a rename, every average and total matches the marks and difficulties now under that name.
 15. A rename touches no third competitor's dives, and no other event.
+16. A backup that's made and restored as README.md says has every change that was saved before it
+    was made.
 
 ## Other rules
 - A mark above 10 that's already saved shows and counts until it's corrected or withdrawn.

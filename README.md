@@ -83,7 +83,21 @@ or changes nothing. Several commands can run at once.
 | 4 | Done, but the output was lost |
 
 ### Backing up
-    flock meet cp -r meet backup
+    flock meet/ sh -ec '
+      if [ backup -ef meet ]; then rm backup; fi   # a link to the meet is no backup
+      mkdir -p backup/.new
+      cp meet/changes.jsonl meet/head.json backup/.new
+      sync backup/.new/*
+      mv backup/.new/* backup
+      rmdir backup/.new
+      sync backup .'
+
+This waits for any running change, and leaves a separate copy of the meet as it now stands in the
+folder `backup`, even if `meet` is a symbolic link. The last backup is replaced only once both files
+have been copied. If it's interrupted, run it again.
+
+Hard links, such as `cp -al` makes, aren't a backup. They share the meet's log, so a change made
+through them can erase the meet's last mark and leave it damaged.
 
 ## The files
 - `changes.jsonl` has a line of JSON for each change, which also holds the averages that it led to.
