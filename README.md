@@ -99,6 +99,9 @@ have been copied. If it's interrupted, run it again.
 Hard links, such as `cp -al` makes, aren't a backup. They share the meet's log, so a change made
 through them can erase the meet's last mark and leave it damaged.
 
+### Restoring
+    cp backup/changes.jsonl backup/head.json meet
+
 ## The files
 - `changes.jsonl` has a line of JSON for each change, which also holds the averages that it led to.
   Points and totals aren't saved, but worked out each time. A version without `panel`, `rounds`,

@@ -1,11 +1,16 @@
 #!/usr/bin/env python3
-"""Backs up meets with the command that README.md gives."""
+"""Backs up and restores meets with the commands that README.md gives."""
+import contextlib
 import itertools
+import json
 import os
 import re
+import signal
 import subprocess
 import tempfile
+import time
 import unittest
+import zlib
 from pathlib import Path
 
 PROGRAM = os.environ["PROGRAM"]
@@ -19,6 +24,7 @@ def command_under(heading):
 
 
 BACK_UP = command_under("Backing up")
+RESTORE = command_under("Restoring")
 
 
 def shell(command):
@@ -47,6 +53,40 @@ def start_meet():
 
 def files(folder):
     return [Path(folder, name).read_bytes() for name in ["changes.jsonl", "head.json"]]
+
+
+def start_large_meet():
+    """Ann's mark is recorded so many times that a change takes long enough to be caught running."""
+    start_meet()
+    log = files("meet")[0]
+    log += log.splitlines(keepends=True)[-1] * 200_000
+    Path("meet/changes.jsonl").write_bytes(log)
+    Path("meet/head.json").write_text(json.dumps({"size": len(log), "crc32": zlib.crc32(log)}))
+
+
+@contextlib.contextmanager
+def running_record(competitor):
+    """Holds a `record` still, at a moment when it has the meet's lock."""
+    arguments = [PROGRAM, "meet", "record", "3m", competitor, "J1", "7"]
+    with subprocess.Popen(arguments, stdout=subprocess.DEVNULL) as process:
+        try:
+            process.send_signal(signal.SIGSTOP)
+            while not fails("flock --nonblock meet/ true"):
+                assert process.poll() is None, "it ended without being seen to hold the lock"
+                process.send_signal(signal.SIGCONT)
+                time.sleep(0.001)
+                process.send_signal(signal.SIGSTOP)
+            yield
+        finally:
+            process.send_signal(signal.SIGCONT)
+    assert process.returncode == 0
+
+
+def start_waiting(command):
+    process = subprocess.Popen(command, shell=True, stdout=subprocess.DEVNULL)
+    time.sleep(0.5)
+    assert process.poll() is None, f"this didn't wait: {command}"
+    return process
 
 
 MEETS = {
@@ -97,6 +137,16 @@ class Backups(unittest.TestCase):
                 shell(f"rm -r {loss}")
                 self.assertTrue(fails(BACK_UP))
                 self.assertEqual(files("backup"), saved)
+
+
+class Restores(unittest.TestCase):
+    def test_a_restore_waits_for_a_running_change(self):
+        start_large_meet()
+        shell(BACK_UP)
+        with running_record("Bo"):
+            restore = start_waiting(RESTORE)
+        self.assertEqual(restore.wait(), 0)
+        self.assertEqual(competitors(), ["Ann"])
 
 
 unittest.main()
