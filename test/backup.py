@@ -5,6 +5,7 @@ import itertools
 import json
 import os
 import re
+import shutil
 import signal
 import subprocess
 import tempfile
@@ -82,6 +83,20 @@ def running_record(competitor):
     assert process.returncode == 0
 
 
+@contextlib.contextmanager
+def paused_before(tool, command):
+    """Runs the command as far as its call of the tool, and the rest of it afterward."""
+    os.mkdir("shims")
+    os.mkfifo("pause")
+    shim = Path("shims", tool)
+    shim.write_text(f'#!/bin/sh\ncat pause\nexec {shutil.which(tool)} "$@"\n')
+    shim.chmod(0o755)
+    with subprocess.Popen(f'PATH="$PWD/shims:$PATH"\n{command}', shell=True) as process:
+        with open("pause", "w"):
+            yield
+    assert process.returncode == 0
+
+
 def start_waiting(command):
     process = subprocess.Popen(command, shell=True, stdout=subprocess.DEVNULL)
     time.sleep(0.5)
@@ -147,6 +162,52 @@ class Restores(unittest.TestCase):
             restore = start_waiting(RESTORE)
         self.assertEqual(restore.wait(), 0)
         self.assertEqual(competitors(), ["Ann"])
+
+    def test_a_restore_leaves_a_separate_copy_whatever_became_of_the_meet(self):
+        mishaps = ["rm -r meet", "rm meet/*", "echo > meet/head.json", "cp -fl backup/* meet"]
+        for mishap in [*MEETS.values(), *mishaps]:
+            with self.subTest(mishap=mishap):
+                start_meet()
+                shell(BACK_UP)
+                record("Bo")
+                shell(mishap)
+                folder = os.path.realpath("meet")
+                shell(RESTORE)
+                record("Cy")
+                self.assertEqual(competitors(folder), ["Ann", "Cy"])
+                self.assertNotIn(b"Cy", files("backup")[0])
+
+    def test_half_a_backup_is_not_restored(self):
+        for loss in ["backup/head.json", "backup/changes.jsonl"]:
+            with self.subTest(loss=loss):
+                start_meet()
+                shell(BACK_UP)
+                record("Bo")
+                os.remove(loss)
+                self.assertTrue(fails(RESTORE))
+                self.assertEqual(competitors(), ["Ann", "Bo"])
+
+
+class Turns(unittest.TestCase):
+    def test_a_backup_waits_for_a_running_change(self):
+        start_large_meet()
+        with running_record("Bo"):
+            backup = start_waiting(BACK_UP)
+        self.assertEqual(backup.wait(), 0)
+        self.assertEqual(competitors("backup"), ["Ann", "Bo"])
+
+    def test_a_new_change_waits_for_either_command(self):
+        for command, expected in [(BACK_UP, ["Ann", "Bo", "Cy"]), (RESTORE, ["Ann", "Cy"])]:
+            for tool in re.findall(r"\b(cp|mv) ", command):
+                with self.subTest(command=command, tool=tool):
+                    start_meet()
+                    shell(MEETS["a link"])
+                    shell(BACK_UP)
+                    record("Bo")
+                    with paused_before(tool, command):
+                        change = start_waiting('"$PROGRAM" real record 3m Cy J1 7')
+                    self.assertEqual(change.wait(), 0)
+                    self.assertEqual(competitors(), expected)
 
 
 unittest.main()
