@@ -100,7 +100,21 @@ Hard links, such as `cp -al` makes, aren't a backup. They share the meet's log, 
 through them can erase the meet's last mark and leave it damaged.
 
 ### Restoring
-    cp backup/changes.jsonl backup/head.json meet
+    mkdir -p meet && flock meet/ sh -ec '
+      mkdir -p meet/.new
+      cp backup/changes.jsonl backup/head.json meet/.new
+      sync meet/.new/*
+      mv meet/.new/* meet
+      rmdir meet/.new
+      sync meet .'
+
+This waits for any running change, and keeps new ones waiting until both files are back. It discards
+whatever was saved after the backup, including a change that it waited for. If it's interrupted, run
+it again before any other command. `show` and `standings` don't wait, so one that runs during a
+restore may report damage, and can just be run again.
+
+Swapping the meet's folder for another while a command is running isn't safe. The lock belongs to the
+folder, so that command can print `saved`, lose its change and damage the folder that you put in.
 
 ## The files
 - `changes.jsonl` has a line of JSON for each change, which also holds the averages that it led to.
@@ -201,6 +215,7 @@ match.
   of recovery, and test/kill.py kills the real program.
 - That commands which run at once don't disturb each other, and that damage and an old head are
   reported.
+- Backing up and restoring. test/backup.py runs both commands as they're written above.
 - That a meet from an earlier version opens with the same marks and averages, in round 1.
 - That a valid command is accepted, and that one which is run again does nothing more.
 - Parsing the command line, which names match or are blank, breaking ties between marks, the order

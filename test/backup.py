@@ -60,7 +60,7 @@ def start_large_meet():
     """Ann's mark is recorded so many times that a change takes long enough to be caught running."""
     start_meet()
     log = files("meet")[0]
-    log += log.splitlines(keepends=True)[-1] * 200_000
+    log += log.splitlines(keepends=True)[-1] * 500_000
     Path("meet/changes.jsonl").write_bytes(log)
     Path("meet/head.json").write_text(json.dumps({"size": len(log), "crc32": zlib.crc32(log)}))
 
