@@ -653,6 +653,13 @@ test "an invisible character can't give a judge a second mark" with scenarios {
   })
 }
 
+test "a pasted name with a direction mark means the name without it" with scenarios {
+  with_meet(() => {
+    expect scores("record \u{61c}3m Ann\u{200e} 'J4 \u{200f}' 8").stdout
+      == "saved\n{heading}Ann  7.50  (J2=6.00)  J1=7.00  J4=8.00  (J3=9.50)\n"
+  })
+}
+
 test "a blank that isn't a plain space can't give a judge a second mark" with scenarios {
   judge = each("Jo\u{a0}Li", "Jo Li\u{2800}", "Jo Li\u{fff9}")
   with_meet(() => {
