@@ -660,6 +660,41 @@ test "a pasted name with a direction mark means the name without it" with scenar
   })
 }
 
+test "direction marks are left out before any other rule for names applies" with scenarios {
+  mark = each("\u{200e}", "\u{200f}", "\u{61c}")
+  with_meet(() => {
+    for command in [
+      "show ~3m",
+      "standings 3~m",
+      "show 1m~",
+      "record 3m '~' J1 7",
+      "withdraw 3m '~ ~' J1",
+      "panel 3m J1 J2 J3 J3~",
+      "rename 3m Ann Ann~",
+    ] {
+      expect scores(command.replace("~", mark)) == scores(command.replace("~", ""))
+    }
+
+    // It's still an exact spelling, which reaches the second of two names that match.
+    add_first_mark_to_files("ANN")
+    expect scores("withdraw 3m 'ANN {mark}' J1").stdout == "saved\n" + heading
+  })
+}
+
+test "every other control character in a name is refused" with scenarios {
+  with_meet(() => {
+    for (first, last) in [(1, 0x1f), (0x7f, 0x9f), (0x2028, 0x202e), (0x2066, 0x2069)] {
+      for code in first..=last {
+        char = Char.of(u32(code)) else panic("it's a character")
+        expect scores("record 3m 'A{char}nn\u{200e}' J1 7") == CommandResult {
+          exit_code: 2,
+          stderr: "scores: COMPETITOR: can't be blank or have control characters (see --help)\n",
+        }
+      }
+    }
+  })
+}
+
 test "a blank that isn't a plain space can't give a judge a second mark" with scenarios {
   judge = each("Jo\u{a0}Li", "Jo Li\u{2800}", "Jo Li\u{fff9}")
   with_meet(() => {

@@ -33,12 +33,19 @@ pub data Spellings {
   new_name: Spelling = :lower,
 }
 
-pub type Spelling = lower | upper | spaced | separate_accent | invisible_end | doubled_space
+pub type Spelling =
+  | lower
+  | upper
+  | spaced
+  | separate_accent
+  | invisible_end
+  | doubled_space
+  | pasted
 
 // The name as it's saved, if this spelling comes first.
 fn Spelling.kept(self, name: Str) -> Text {
   match self {
-    :lower | :spaced => "é {name}"
+    :lower | :spaced | :pasted => "é {name}"
     :upper => "É {name.upper_ascii()}"
     :separate_accent => "e\u{301} {name}"
     :invisible_end => "é {name}\u{200b}"
@@ -47,7 +54,11 @@ fn Spelling.kept(self, name: Str) -> Text {
 }
 
 fn Spelling.typed(self, name: Str) -> Text {
-  if self is :spaced { "' {@kept(name)}\u{a0}'" } else { "'{@kept(name)}'" }
+  match self {
+    :spaced => "' {@kept(name)}\u{a0}'"
+    :pasted => "'\u{61c} é\u{200e} {name} \u{200f}'"
+    else => "'{@kept(name)}'"
+  }
 }
 
 pub fn Step.arguments(self, spellings: Spellings) -> Text {
