@@ -34,6 +34,10 @@ anyone else, and a `?` shows each mark that isn't in, so that row's average isn'
 
 Run `panel` again to replace the list. It has to include every judge who has a mark in the event.
 
+### Names
+The direction marks U+200E, U+200F and U+061C, which pasted text often has, are left out of every
+event, competitor and judge that you type. Other control characters, such as U+202E, are refused.
+
 ### Rounds, difficulty and standings
 An event starts with one round, and can have up to 20. Once it has several, `record`, `correct`,
 `withdraw` and `difficulty` need `--round`, and `show` prints a table for each round.

@@ -92,15 +92,30 @@ TypedDifficulty is FromText {
 // Higher marks were once accepted, and one that was saved still has to load and count.
 type TypedScore = Score where it <= 10
 
-type Name = Text
-  where is_name(it) and names.is_visible(it), "can't be blank or have control characters"
+// A name without the invisible direction marks that pasted text often has.
+data TypedName { text: Text }
+
+TypedName is Shown {
+  fn text(self) -> Text { @text }
+}
+
+TypedName is FromText {
+  misfit = "can't be blank or have control characters"
+
+  fn read(typed: Str) -> TypedName? {
+    TypedName { text: typed.replace("\u{200e}", "").replace("\u{200f}", "").replace("\u{61c}", "") }
+  }
+}
+
+type Name = TypedName
+  where is_name(it.text) and names.is_visible(it.text), "can't be blank or have control characters"
 
 type Judges = List<Name>
   where not it.is_empty(), "needs at least one name",
-    names.are_distinct(it), "can't have two names that match"
+    names.are_distinct(it.map(judge => judge.text)), "can't have two names that match"
 
 // Invisible names were once accepted, and what was saved under one can be withdrawn or renamed.
-type SavedName = Text where is_name(it), "can't be blank or have control characters"
+type SavedName = TypedName where is_name(it.text), "can't be blank or have control characters"
 
 fn is_name(text: Str) -> Bool {
   not unicode.trim(text).is_empty() and not text.chars.any(char => char.is_unsafe_to_print())
@@ -139,17 +154,18 @@ fn run(folder: Path, command: Command) -> Text {
 
   round = command.typed_round() else 1
   change: Change = match command {
-    :trim(event, options) => :trim(event, Trim { lowest: options.lowest, highest: options.highest })
-    :panel(event, judges) => :panel(event, judges)
-    :rounds(event, count) => :rounds(event, count)
+    :trim(event, options) =>
+      :trim(event.text, Trim { lowest: options.lowest, highest: options.highest })
+    :panel(event, judges) => :panel(event.text, judges.map(judge => judge.text))
+    :rounds(event, count) => :rounds(event.text, count)
     :record(event, competitor, judge, mark, _) =>
-      :record(Slot { event, competitor, judge, round }, mark)
+      :record(slot_of(event, competitor, judge, round), mark)
     :correct(event, competitor, judge, mark, _) =>
-      :correct(Slot { event, competitor, judge, round }, mark)
-    :withdraw(event, competitor, judge, _) => :withdraw(Slot { event, competitor, judge, round })
+      :correct(slot_of(event, competitor, judge, round), mark)
+    :withdraw(event, competitor, judge, _) => :withdraw(slot_of(event, competitor, judge, round))
     :difficulty(event, competitor, typed, _) =>
-      :difficulty(Dive { event, competitor, round }, typed.value)
-    :rename(event, from, to) => :rename(event, from, to)
+      :difficulty(Dive { event: event.text, competitor: competitor.text, round }, typed.value)
+    :rename(event, from, to) => :rename(event.text, from.text, to.text)
     :show(event) => return show(folder, event)
     :standings(event) => return show_standings(folder, event)
   }
@@ -157,29 +173,51 @@ fn run(folder: Path, command: Command) -> Text {
   save(folder, change, is_round_assumed: command.typed_round() is none)
 }
 
+fn slot_of(event: TypedName, competitor: TypedName, judge: TypedName, round: RoundNumber) -> Slot {
+  Slot { event: event.text, competitor: competitor.text, judge: judge.text, round }
+}
+
 spec fn asks_for(command: Command, change: Change) -> Bool {
   match change {
     :trim(name, trim) => command is :trim(event, options)
-      and event == name
+      and event.text == name
       and options.lowest == trim.lowest
       and options.highest == trim.highest
     :record(slot, score) => command is :record(event, competitor, judge, mark, options)
-      and slot == Slot { event, competitor, judge, round: round_meant(options) }
+      and slot == Slot {
+        event: event.text,
+        competitor: competitor.text,
+        judge: judge.text,
+        round: round_meant(options),
+      }
       and score == mark
     :correct(slot, score) => command is :correct(event, competitor, judge, mark, options)
-      and slot == Slot { event, competitor, judge, round: round_meant(options) }
+      and slot == Slot {
+        event: event.text,
+        competitor: competitor.text,
+        judge: judge.text,
+        round: round_meant(options),
+      }
       and score == mark
     :withdraw(slot) => command is :withdraw(event, competitor, judge, options)
-      and slot == Slot { event, competitor, judge, round: round_meant(options) }
-    :panel(name, panel) => command is :panel(event, judges) and event == name and judges == panel
-    :rounds(name, count) => command is :rounds(event, n) and event == name and n == count
+      and slot == Slot {
+        event: event.text,
+        competitor: competitor.text,
+        judge: judge.text,
+        round: round_meant(options),
+      }
+    :panel(name, panel) => command is :panel(event, judges)
+      and event.text == name
+      and judges.map(judge => judge.text) == panel
+    :rounds(name, count) => command is :rounds(event, n) and event.text == name and n == count
     :difficulty(dive, difficulty) => command is :difficulty(event, competitor, typed, options)
-      and dive == Dive { event, competitor, round: round_meant(options) }
+      and dive
+        == Dive { event: event.text, competitor: competitor.text, round: round_meant(options) }
       and difficulty == typed.value
     :rename(name, from, to) => command is :rename(event, old_name, new_name)
-      and event == name
-      and old_name == from
-      and new_name == to
+      and event.text == name
+      and old_name.text == from
+      and new_name.text == to
   }
 }
 
@@ -209,7 +247,7 @@ fn show(folder: Path, only_event: Name?) -> Text {
 
   meet = store.load(folder)
   typed = only_event else return report.meet_table(meet)
-  name = names.respell_event(meet, typed)
+  name = names.respell_event(meet, typed.text)
   report.event_table(name, meet.events.get(name) else fail Refusal.no_event(name))
 }
 
@@ -217,12 +255,12 @@ fn show_standings(folder: Path, typed: Name) -> Text {
   claim never uses files except [files.read]
   claim before report.standings_table(name, event) {
     last store.load(folder) returned meet
-      and name == names.respell_event(meet, typed)
+      and name == names.respell_event(meet, typed.text)
       and meet.events.get(name) == event
   }
 
   meet = store.load(folder)
-  name = names.respell_event(meet, typed)
+  name = names.respell_event(meet, typed.text)
   report.standings_table(name, meet.events.get(name) else fail Refusal.no_event(name))
 }
 
