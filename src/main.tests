@@ -704,6 +704,47 @@ test "a blank that isn't a plain space can't give a judge a second mark" with sc
   })
 }
 
+// A version that told I from ı, and ί from ι, saved these.
+const turkish_and_greek_log: List<Text> = [
+  `{"change":{"trim":["3m",{"lowest":1,"highest":1}]},"averages":[]}`,
+  `{"change":{"record":[{"event":"3m","competitor":"Ann","judge":"Yılmaz"},9.00]},`
+    + `"averages":[{"competitor":"Ann","average":null}]}`,
+  `{"change":{"record":[{"event":"3m","competitor":"Ann","judge":"J2"},5.00]},`
+    + `"averages":[{"competitor":"Ann","average":null}]}`,
+  `{"change":{"record":[{"event":"3m","competitor":"Ann","judge":"J3"},6.00]},`
+    + `"averages":[{"competitor":"Ann","average":6.00}]}`,
+  `{"change":{"record":[{"event":"3m","competitor":"İpek","judge":"J1"},5.00]},`
+    + `"averages":[{"competitor":"İpek","average":null}]}`,
+  `{"change":{"record":[{"event":"3m","competitor":"Νίκος","judge":"J1"},8.00]},`
+    + `"averages":[{"competitor":"Νίκος","average":null}]}`,
+  `{"change":{"record":[{"event":"3m","competitor":"José","judge":"J1"},7.00]},`
+    + `"averages":[{"competitor":"José","average":null}]}`,
+]
+
+fn with_log(lines: [Text], scene: fn()) {
+  scenarios.run(main, autostart: false, () => {
+    write_log(lines.join("\n") + "\n")
+    scene()
+  })
+}
+
+test "a Turkish or Greek name in capitals is the same person" with scenarios {
+  with_log(turkish_and_greek_log, () => {
+    for (command, row) in [
+      ("record 3m Ann YILMAZ 9", "Ann  6.00  (J2=5.00)  J3=6.00  (Yılmaz=9.00)"),
+      ("record 3m ipek J2 6", "İpek  no average yet  J1=5.00  J2=6.00"),
+      ("correct 3m ΝΙΚΟΣ J1 7", "Νίκος  no average yet  J1=7.00"),
+      ("record 3m JOSE J1 4", "JOSE  no average yet  J1=4.00"),
+      (
+        "record \u{61c}3m Ann\u{200e} 'J4 \u{200f}' 7",
+        "Ann  6.50  (J2=5.00)  J3=6.00  J4=7.00  (Yılmaz=9.00)",
+      ),
+    ] {
+      expect scores(command) == CommandResult { stdout: "saved\n{heading}{row}\n" }
+    }
+  })
+}
+
 test "a doubled space doesn't split a competitor over two rows" with scenarios {
   with_meet(() => {
     expect scores("record 3m 'Bo Li' J1 7").exit_code == 0
@@ -750,10 +791,13 @@ test "withdrawing one of two matching marks again doesn't remove the other" with
 
 // Saves an 8 from J1 without going through the command, so that the name isn't checked or matched.
 fn add_first_mark_to_files(competitor: Str) {
-  var log = read_file("meet/changes.jsonl") else panic("the meet has a log")
+  log = read_file("meet/changes.jsonl") else panic("the meet has a log")
   line = `{"change":{"record":[{"event":"3m","competitor":"NAME","judge":"J1"},8.00]},`
     + `"averages":[{"competitor":"NAME","average":null}]}`
-  log += line.replace("NAME", competitor) + "\n"
+  write_log(log + line.replace("NAME", competitor) + "\n")
+}
+
+fn write_log(log: Str) {
   write_file("meet/changes.jsonl", log)
   write_file("meet/head.json", "\{\"size\":{log.size},\"crc32\":{crc.crc32(0, log)}}")
 }
