@@ -884,7 +884,7 @@ fn check_against_model(steps: [(Step, Spellings)]) {
 
       expect unaligned(scores(step.arguments(spellings))) == answer
       expect unaligned(scores("show")) == CommandResult { stdout: expected.shown() }
-      expect unaligned(scores("standings 'é efalse'"))
+      expect unaligned(scores("standings 'éıiί efalse'"))
         == CommandResult { stdout: expected.standings() }
     }
   })

@@ -45,18 +45,18 @@ pub type Spelling =
 // The name as it's saved, if this spelling comes first.
 fn Spelling.kept(self, name: Str) -> Text {
   match self {
-    :lower | :spaced | :pasted => "é {name}"
-    :upper => "É {name.upper_ascii()}"
-    :separate_accent => "e\u{301} {name}"
-    :invisible_end => "é {name}\u{200b}"
-    :doubled_space => "é\u{a0} {name}"
+    :lower | :spaced | :pasted => "éıiί {name}"
+    :upper => "ÉIİΙ {name.upper_ascii()}"
+    :separate_accent => "e\u{301}ıi\u{307}ι\u{301} {name}"
+    :invisible_end => "éıiί {name}\u{200b}"
+    :doubled_space => "éıiί\u{a0} {name}"
   }
 }
 
 fn Spelling.typed(self, name: Str) -> Text {
   match self {
     :spaced => "' {@kept(name)}\u{a0}'"
-    :pasted => "'\u{61c} é\u{200e} {name} \u{200f}'"
+    :pasted => "'\u{61c} éıiί\u{200e} {name} \u{200f}'"
     else => "'{@kept(name)}'"
   }
 }

@@ -36,6 +36,64 @@ test "every kind of space is a gap between words" {
   })
 }
 
+test "every character matches its capital, its small form and its parts" {
+  set_time_limit(120s)
+  for_each_char(char => {
+    name = "J{char}"
+    for other in [unicode.upper(name), unicode.lower(name), unicode.nfd(name)] {
+      expect is_same_name(name, other)
+    }
+  })
+}
+
+// The spellings in each group are one letter, and no two groups are.
+const letters: List<Text> = [
+  "i I ı İ I\u{307} i\u{307} i\u{200b}\u{307}",
+  "í Í ı\u{301}",
+  "ï Ï",
+  "î Î",
+  "ị Ị İ\u{323}",
+  "α Α ά Ά \u{1f71}",
+  "ε Ε έ Έ",
+  "η Η ή Ή",
+  "ι Ι ί Ί ϊ Ϊ ΐ Ι\u{344}",
+  "ο Ο ό Ό",
+  "υ Υ ύ Ύ ϋ Ϋ ΰ",
+  "ω Ω ώ Ώ",
+  "σ ς Σ",
+  "ἀ ἄ Ἄ",
+  "ὰ",
+  "ᾶ",
+  "e E",
+  "é É",
+  "o O",
+  "ó Ó",
+  "ö Ö",
+  "z Z",
+  "ż Ż",
+  "s S",
+  "ş Ş",
+  "е Е",
+  "ё Ё",
+  "і І",
+  "ї Ї",
+  "'",
+  "’",
+]
+
+test "only an i's dot and a Greek letter's tonos and diaeresis make no difference" {
+  start = each("", "i", "ν")
+  for first in letters {
+    for second in letters {
+      for a in first.words() {
+        for b in second.words() {
+          expect is_same_name("{start}{a}k", "{start}{b}k") == (first == second)
+        }
+      }
+    }
+  }
+}
+
 table Word | text: Str {
   jo       | "Jo"
   li       | "Li"
