@@ -745,6 +745,56 @@ test "a Turkish or Greek name in capitals is the same person" with scenarios {
   })
 }
 
+// That version let a panel have both Yılmaz and YILMAZ, and a rename put their marks in one row.
+const twin_judges_log: List<Text> = [
+  `{"change":{"trim":["3m",{"lowest":0,"highest":0}]},"averages":[]}`,
+  `{"change":{"panel":["3m",["Yılmaz","YILMAZ"]]},"averages":[]}`,
+  `{"change":{"record":[{"event":"3m","competitor":"Ann","judge":"Yılmaz"},9.00]},`
+    + `"averages":[{"competitor":"Ann","average":9.00}]}`,
+  `{"change":{"record":[{"event":"3m","competitor":"Anne","judge":"YILMAZ"},8.00]},`
+    + `"averages":[{"competitor":"Anne","average":8.00}]}`,
+  `{"change":{"rename":["3m","Anne","Ann"]},`
+    + `"averages":[{"competitor":"Anne","average":null},{"competitor":"Ann","average":8.50}]}`,
+]
+
+const twin_heading = "3m (drops 0 lowest, 0 highest; panel Yılmaz, YILMAZ)\n"
+
+test "a meet opens as it did, though its panel and a joined row have names that now match"
+    with scenarios {
+  with_log(twin_judges_log, () => {
+    expect scores("show").stdout == twin_heading + "Ann  8.50  YILMAZ=8.00  Yılmaz=9.00\n"
+    expect scores("correct 3m Ann Yılmaz 7").stdout
+      == "saved\n{twin_heading}Ann  7.50  Yılmaz=7.00  YILMAZ=8.00\n"
+  })
+}
+
+test "an earlier rename keeps both judges' marks, and each spelling reaches the one that it did"
+    with scenarios {
+  (mark, average) = each(("8.00", "8.50"), ("9.00", "9.00"))
+  lines = twin_judges_log.filter(line => not line.contains("panel"))
+  with_log(lines.map(line => line.replace("8.00", mark).replace("8.50", average)), () => {
+    expect scores("show").stdout.lines()[1] == "Ann  {average}  YILMAZ={mark}  Yılmaz=9.00"
+    expect scores("correct 3m Ann yilmaz 5").stdout.lines()[2]
+      == "Ann  7.00  YILMAZ=5.00  Yılmaz=9.00"
+    expect scores("withdraw 3m Ann yılmaz").stdout.lines()[2] == "Ann  5.00  YILMAZ=5.00"
+  })
+}
+
+test "two names on a saved panel are still two judges, and the points wait for both"
+    with scenarios {
+  second_mark = each("record 3m Ann YILMAZ 8", "record 3m Ann yilmaz 8", "rename 3m Anne Ann")
+  with_log(twin_judges_log[..4], () => {
+    expect scores("difficulty 3m Ann 2").stdout
+      == "saved\n{twin_heading}Ann  9.00  DD 2.0: ?  Yılmaz=9.00  YILMAZ=?\n"
+    for command in ["correct 3m Ann YILMAZ 8", "withdraw 3m Ann YILMAZ"] {
+      expect scores(command) == refusal("YILMAZ hasn't marked Ann in 3m")
+    }
+
+    expect scores(second_mark).stdout
+      == "saved\n{twin_heading}Ann  8.50  DD 2.0: 51.00  YILMAZ=8.00  Yılmaz=9.00\n"
+  })
+}
+
 test "a doubled space doesn't split a competitor over two rows" with scenarios {
   with_meet(() => {
     expect scores("record 3m 'Bo Li' J1 7").exit_code == 0
