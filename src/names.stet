@@ -138,13 +138,14 @@ fn respell_slot(meet: Meet, typed: Slot) -> Slot {
 
   dive = respell_dive(meet, typed.dive())
 
-  // A mark that's there keeps its judge's spelling, and a new one takes the panel's.
-  judges = judges_of(meet, dive)
-  var judge = spelling(judges, typed.judge)
-  if not judges.has(judge) and meet.panel_of(dive.event) is some(panel) {
-    judge = spelling(panel, typed.judge)
-  }
+  // An earlier version could put two names that now match on a panel. Each has its own marks.
+  name = unicode.trim(typed.judge)
+  panel = meet.panel_of(dive.event) else []
+  listed = closest(panel, name)
+  marked = judges_of(meet, dive).filter(judge => closest(panel, judge) == listed)
 
+  // A mark that's there keeps its judge's spelling, and a new one takes the panel's.
+  judge = closest(marked, name) else listed else name
   Slot { event: dive.event, competitor: dive.competitor, judge, round: dive.round }
 }
 
@@ -198,12 +199,20 @@ fn spelling(known: [Text], typed: Str) -> Text {
   claim known.has(result) or every name in known { key(name) != key(result) }
 
   trimmed = unicode.trim(typed)
+  closest(known, trimmed) else trimmed
+}
+
+// Returns the known name that this one means.
+pub fn closest(known: [Text], name: Str) -> Text? {
+  claim (result is not none) == matches_any(name, known)
+  claim if result is some(found) { known.has(found) and are_one_name(found, name) }
+  claim if known.has(name) { result == name }
 
   // An earlier version could save two names that now match, and each has to stay within reach.
-  if known.has(trimmed) { return trimmed }
+  if known.has(name) { return name }
 
-  typed_key = key(trimmed)
-  known.first_where(name => key(name) == typed_key) else trimmed
+  name_key = key(name)
+  known.first_where(other => key(other) == name_key)
 }
 
 pub fn matches(a: Str, b: Str) -> Bool {

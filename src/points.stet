@@ -34,8 +34,8 @@ pub fn awaited(sheet: Sheet, panel: Panel?) -> List<Text> {
   claim result.is_empty() == has_every_mark(sheet, panel)
 
   judges = panel else return []
-  marked = sheet.marks.map(mark => mark.judge)
-  judges.filter(judge => not names.is_among(judge, marked))
+  marked = sheet.marks.map(mark => names.closest(judges, mark.judge))
+  judges.filter(judge => not marked.any(name => name == judge))
 }
 
 pub spec fn are_earned(points: Points?, sheet: Sheet, panel: Panel?) -> Bool {
@@ -52,7 +52,7 @@ pub spec fn are_earned(points: Points?, sheet: Sheet, panel: Panel?) -> Bool {
 spec fn has_every_mark(sheet: Sheet, panel: Panel?) -> Bool {
   if panel is some(judges) {
     every judge in judges {
-      names.matches_any(judge, sheet.marks.map(mark => mark.judge))
+      any mark in sheet.marks { names.closest(judges, mark.judge) == judge }
     }
   }
 }
