@@ -1,7 +1,10 @@
 # Notes
 
 ## Open questions about the spec
-None.
+- Are two names on a saved panel that now match, such as `Yılmaz` and `YILMAZ`, still two judges? The
+  ticket says that saved names stay apart, but no earlier rule covered a panel that has both. They're
+  kept as two: each has its own mark or `?`, points wait for both, and a rename keeps both marks.
+  Setting a panel with just one of them ends that.
 
 ## Rules that must always hold
 1. Once I've been told that a change is saved, it's there after any crash, even one during recovery.
@@ -17,7 +20,9 @@ None.
 8. In an event with a panel, every mark is from a judge on that panel, after any commands and any
    crash.
 9. Setting a panel, the rounds or a difficulty changes no mark and no average.
-10. A meet that an earlier version saved opens with the same marks and averages, in round 1.
+10. A meet that an earlier version saved opens with the same marks and averages, even if its panel
+    has two names that now match, or a rename joined their marks in one row. Marks from before there
+    were rounds are in round 1.
 11. Every total is the sum of that competitor's points, from the marks, difficulties, trim and panel
     as they now stand, after any change and any crash.
 12. A higher total always has a better place.
@@ -57,10 +62,13 @@ None.
 - `rename` takes any EVENT and OLD that `withdraw` would, so it can mend an invisible name.
 - Names match whatever their case, the spaces around them and any invisible characters in them, such
   as U+200B, and keep their first spelling. A run of spaces of any kind, such as no-break ones,
-  matches one plain space. Names can't have control characters or be blank, which includes any that
-  shows as nothing.
+  matches one plain space. Once any direction marks are left out, names can't have control characters
+  or be blank, which includes any that shows as nothing.
+- An i's other accents, as in í and î, make a different name. So do Greek breathings, the grave and
+  the circumflex.
 - Two names that an earlier version saved, and that now match, stay apart, in the standings too.
-  Each is reached by its exact spelling, in every round.
+  Each is reached by its exact spelling, in every round. Another spelling means one with the same
+  kind of i and the same Greek accents, if there is one, so `yılmaz` is `Yılmaz` and not `YILMAZ`.
 - `withdraw` can still remove a mark that an earlier version saved under an invisible name, or under
   one of two names that now match, if that name is typed exactly. Once one of two such marks has
   gone, no other spelling withdraws the second, so that running the command again can't. The same goes

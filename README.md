@@ -35,6 +35,14 @@ anyone else, and a `?` shows each mark that isn't in, so that row's average isn'
 Run `panel` again to replace the list. It has to include every judge who has a mark in the event.
 
 ### Names
+Names match whatever their case, the spaces around and between their words, and any invisible
+characters. I, İ, ı and i count as one letter, and a Greek letter matches with or without its accent
+(tonos) or diaeresis. So `Yılmaz` is `YILMAZ`, `İpek` is `ipek`, and `Νίκος` is `ΝΙΚΟΣ`. Other accents
+and punctuation still count: `José` and `JOSE` are two people, and so are `O'Neil` and `O’Neil`.
+
+If an earlier version saved two names that now match, even on one panel, they stay apart. Type either
+one exactly to reach it.
+
 The direction marks U+200E, U+200F and U+061C, which pasted text often has, are left out of every
 event, competitor and judge that you type. Other control characters, such as U+202E, are refused.
 
@@ -124,7 +132,8 @@ folder, so that command can print `saved`, lose its change and damage the folder
 - `changes.jsonl` has a line of JSON for each change, which also holds the averages that it led to.
   Points and totals aren't saved, but worked out each time. A version without `panel`, `rounds`,
   `difficulty` or `rename` takes a meet in which that command was used for damaged, and leaves it
-  alone.
+  alone. A rename's line says how it matched judges' names, so that it always joins the same marks.
+  Earlier versions ignore that, so don't go back to one after joining marks from `Yılmaz` and `YILMAZ`.
 - `head.json` has the size and the CRC-32 of the part of that log that's committed.
 
 A change is added to the log and synced, and is then committed by replacing the head atomically.

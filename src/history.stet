@@ -61,14 +61,15 @@ pub proof fn last_change_stands(entries: [Entry]) {
 }
 
 spec fn latest_score(entries: [Entry], slot: Slot) -> Score? {
-  match (try entries.last()).change {
+  last = try entries.last()
+  match last.change {
     :record(named, score) | :correct(named, score) if named == slot => score
     :withdraw(named) if named == slot => none
     :rename(event, from, to) if event == slot.event and from != to => {
       earlier = entries[..entries.size - 1]
       if slot.competitor == from { return none }
       has_judge = any judge: Text {
-        names.are_one_name(judge, slot.judge)
+        names.are_one_name(judge, slot.judge, last.matching)
           and latest_score(earlier, Slot { ..slot, judge }) is not none
       }
 

@@ -745,6 +745,21 @@ test "a Turkish or Greek name in capitals is the same person" with scenarios {
   })
 }
 
+test "a new rename and a new panel take Yılmaz and YILMAZ for one judge" with scenarios {
+  with_log(turkish_and_greek_log[..4], () => {
+    before = scores("show")
+    expect scores("panel 3m J2 J3 Yılmaz YILMAZ").exit_code == 2
+    expect scores("record 3m Anne YILMAZ 8").exit_code == 0
+    expect scores("rename 3m Anne Ann") == refusal(
+      "YILMAZ gave Anne 8.00 and Ann 9.00 in round 1 of 3m; "
+        + "`correct` or `withdraw` one of them first"
+    )
+    expect scores("correct 3m Anne yılmaz 9").exit_code == 0
+    expect scores("rename 3m Anne Ann").stdout == "saved\n" + before.stdout
+    expect scores("show") == before
+  })
+}
+
 // That version let a panel have both Yılmaz and YILMAZ, and a rename put their marks in one row.
 const twin_judges_log: List<Text> = [
   `{"change":{"trim":["3m",{"lowest":0,"highest":0}]},"averages":[]}`,

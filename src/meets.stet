@@ -1,6 +1,6 @@
 // A meet's events and marks in memory, and the changes that the scorekeeper can make to them.
 import json { Json }
-import ./names
+import ./names { Matching }
 import ./sheets { Difficulty, Mark, Score, Sheet, Trim }
 
 pub type Meet { pub readonly events: Map<Text, Event> = Map() }
@@ -90,8 +90,9 @@ fn Event.score_for(self, slot: Slot) -> Score? {
 }
 
 // Making a change twice has the same effect as making it once, so it can be retried after a crash.
-pub fn Meet.apply(edit self, change: Change) {
-  claim succeeds == is_allowed(old self, change)
+// `matching` says which marks are from one judge, when a rename joins two rows.
+pub fn Meet.apply(edit self, change: Change, matching: Matching = :wide) {
+  claim succeeds == is_allowed(old self, change, matching)
   claim if fails { identical(self, old self) }
   claim if succeeds and change is not :rename(_, _, _) {
     every slot: Slot {
@@ -101,7 +102,7 @@ pub fn Meet.apply(edit self, change: Change) {
 
   claim if succeeds and change is :rename(event, from, to) {
     every slot: Slot {
-      @score_at(slot) == renamed_score(old self, event, from, to, slot)
+      @score_at(slot) == renamed_score(old self, event, from, to, slot, matching)
     }
   }
 
@@ -200,16 +201,16 @@ pub fn Meet.apply(edit self, change: Change) {
       if difficulty is none and sheet.difficulty is none { fail Refusal.no_difficulty(dive) }
       event.set_sheet(key, sheet.with_difficulty(difficulty))
     }
-    :rename(name, from, to) => @rename(name, from, to)
+    :rename(name, from, to) => @rename(name, from, to, matching)
   }
 }
 
-fn Meet.rename(edit self, name: Text, from: Text, to: Text) {
-  claim succeeds == can_rename(old self, name, from, to)
+fn Meet.rename(edit self, name: Text, from: Text, to: Text, matching: Matching) {
+  claim succeeds == can_rename(old self, name, from, to, matching)
   claim if fails or from == to { identical(self, old self) }
   claim if succeeds {
     every slot: Slot {
-      @score_at(slot) == renamed_score(old self, name, from, to, slot)
+      @score_at(slot) == renamed_score(old self, name, from, to, slot, matching)
     }
   }
 
@@ -235,17 +236,17 @@ fn Meet.rename(edit self, name: Text, from: Text, to: Text) {
   edit event = @events.get(name) else fail Refusal.no_event(name)
   if not event.lists(from) { fail Refusal.no_competitor(name, from) }
   if from == to { return }
-  if event.conflict_between(from, to) is some((round, mark, other)) {
+  if event.conflict_between(from, to, matching) is some((round, mark, other)) {
     fail Refusal.marks_conflict(Dive { event: name, competitor: from, round }, mark, to, other)
   }
 
-  event.rename(from, to)
+  event.rename(from, to, matching)
   prove every slot: Slot {
     if slot.event == name {
-      @score_at(slot) == renamed_score(old self, name, from, to, slot)
+      @score_at(slot) == renamed_score(old self, name, from, to, slot, matching)
     }
   } by {
-    score_follows_sheets(old self, self, from, to, slot)
+    score_follows_sheets(old self, self, from, to, slot, matching)
   }
 }
 
@@ -285,33 +286,38 @@ pub fn Event.lists(self, competitor: Str) -> Bool {
 }
 
 // Returns a round in which one judge gave these competitors different marks, and the two marks.
-fn Event.conflict_between(self, first: Str, second: Str) -> (RoundNumber, Mark, Mark)? {
+fn Event.conflict_between(
+  self,
+  first: Str,
+  second: Str,
+  matching: Matching,
+) -> (RoundNumber, Mark, Mark)? {
   claim (result is none) == every round: RoundNumber {
     if @sheets.get((round, first)) is some(a) and @sheets.get((round, second)) is some(b) {
-      a.agrees_with(b)
+      a.agrees_with(b, matching)
     }
   }
 
   for (round, competitor), sheet in @sheets {
     if competitor != first { continue }
     other = @sheets.get((round, second)) else continue
-    if sheet.conflict_with(other) is some((own, theirs)) { return (round, own, theirs) }
+    if sheet.conflict_with(other, matching) is some((own, theirs)) { return (round, own, theirs) }
   }
 
   none
 }
 
 // The map is built again, since a row that only changes its name has to keep its place.
-fn Event.rename(edit self, from: Str, to: Str) {
+fn Event.rename(edit self, from: Str, to: Str, matching: Matching) {
   proved require from != to
   claim @trim == old @trim and @panel == old @panel and @round_count == old @round_count
   claim every key: (RoundNumber, Text) {
-    (old self).is_renamed_sheet(@sheets.get(key), key, from, to)
+    (old self).is_renamed_sheet(@sheets.get(key), key, from, to, matching)
   }
 
   var renamed = Map<(RoundNumber, Text), Sheet>()
   for (round, competitor), sheet in @sheets {
-    invariant every key, made in renamed { @is_renamed_sheet(made, key, from, to) }
+    invariant every key, made in renamed { @is_renamed_sheet(made, key, from, to, matching) }
     invariant every _, made in renamed { made.trim == @trim and not made.is_blank() }
     invariant every _, made in renamed {
       every mark in made.marks { admits(@panel, mark.judge) }
@@ -329,7 +335,7 @@ fn Event.rename(edit self, from: Str, to: Str) {
     if competitor == from {
       if not @sheets.has((round, to)) { renamed[(round, to)] = sheet }
     } else if competitor == to and @sheets.get((round, from)) is some(joining) {
-      renamed[(round, to)] = sheet.joined_by(joining)
+      renamed[(round, to)] = sheet.joined_by(joining, matching)
     } else {
       renamed[(round, competitor)] = sheet
     }
@@ -345,11 +351,13 @@ spec fn Event.is_renamed_sheet(
   key: (RoundNumber, Text),
   from: Str,
   to: Str,
+  matching: Matching,
 ) -> Bool {
   if key.1 == from { return sheet is none }
   if key.1 != to { return sheet == @sheets.get(key) }
   match (@sheets.get(key), @sheets.get((key.0, from))) {
-    (some(kept), some(joining)) => sheet is some(joined) and joined.is_join_of(kept, joining)
+    (some(kept), some(joining)) =>
+      sheet is some(joined) and joined.is_join_of(kept, joining, matching)
     (kept, joining) => sheet == (kept else joining)
   }
 }
@@ -417,7 +425,7 @@ spec fn Change.affects(self, dive: Dive) -> Bool {
   }
 }
 
-spec fn is_allowed(meet: Meet, change: Change) -> Bool {
+spec fn is_allowed(meet: Meet, change: Change, matching: Matching) -> Bool {
   match change {
     :trim(_, _) => true
     :record(slot, score) => meet.has_round(slot.event, slot.round)
@@ -432,13 +440,13 @@ spec fn is_allowed(meet: Meet, change: Change) -> Bool {
     }
     :difficulty(dive, some(_)) => meet.has_round(dive.event, dive.round)
     :difficulty(dive, none) => meet.difficulty_of(dive) is not none
-    :rename(event, from, to) => can_rename(meet, event, from, to)
+    :rename(event, from, to) => can_rename(meet, event, from, to, matching)
   }
 }
 
-spec fn can_rename(meet: Meet, event: Text, from: Text, to: Text) -> Bool {
+spec fn can_rename(meet: Meet, event: Text, from: Text, to: Text, matching: Matching) -> Bool {
   opaque
-  meet.has_competitor(event, from) and (from == to or judges_agree(meet, event, from, to))
+  meet.has_competitor(event, from) and (from == to or judges_agree(meet, event, from, to, matching))
 }
 
 spec fn Meet.has_competitor(self, event: Text, competitor: Text) -> Bool {
@@ -446,11 +454,17 @@ spec fn Meet.has_competitor(self, event: Text, competitor: Text) -> Bool {
 }
 
 // No judge gave the two competitors different marks in one round.
-spec fn judges_agree(meet: Meet, event: Text, first: Text, second: Text) -> Bool {
+spec fn judges_agree(
+  meet: Meet,
+  event: Text,
+  first: Text,
+  second: Text,
+  matching: Matching,
+) -> Bool {
   every round: RoundNumber {
     if meet.sheet_of(Dive { event, competitor: first, round }) is some(a)
         and meet.sheet_of(Dive { event, competitor: second, round }) is some(b) {
-      a.agrees_with(b)
+      a.agrees_with(b, matching)
     }
   }
 }
@@ -468,18 +482,26 @@ spec fn score_after(change: Change, slot: Slot, before: Score?) -> Score? {
   }
 }
 
-spec fn renamed_score(meet: Meet, event: Text, from: Text, to: Text, slot: Slot) -> Score? {
+spec fn renamed_score(
+  meet: Meet,
+  event: Text,
+  from: Text,
+  to: Text,
+  slot: Slot,
+  matching: Matching,
+) -> Score? {
   opaque
   if slot.event != event or from == to { return meet.score_at(slot) }
   if slot.competitor == from { return none }
-  if slot.competitor != to or meet.has_judge_of(slot) { return meet.score_at(slot) }
+  if slot.competitor != to or meet.has_judge_of(slot, matching) { return meet.score_at(slot) }
   meet.score_at(Slot { ..slot, competitor: from })
 }
 
 // The slot's dive has a mark from its judge, in any spelling.
-spec fn Meet.has_judge_of(self, slot: Slot) -> Bool {
+spec fn Meet.has_judge_of(self, slot: Slot, matching: Matching) -> Bool {
   any judge: Text {
-    names.are_one_name(judge, slot.judge) and @score_at(Slot { ..slot, judge }) is not none
+    names.are_one_name(judge, slot.judge, matching)
+      and @score_at(Slot { ..slot, judge }) is not none
   }
 }
 
@@ -513,36 +535,55 @@ spec fn rounds_after(change: Change, event: Text, before: RoundCount?) -> RoundC
   }
 }
 
-proof fn score_follows_sheets(before: Meet, after: Meet, from: Text, to: Text, slot: Slot) {
+proof fn score_follows_sheets(
+  before: Meet,
+  after: Meet,
+  from: Text,
+  to: Text,
+  slot: Slot,
+  matching: Matching,
+) {
   require from != to
   require before.events.get(slot.event) is some(event)
-    and event.is_renamed_sheet(after.sheet_of(slot.dive()), (slot.round, slot.competitor), from, to)
-  claim after.score_at(slot) == renamed_score(before, slot.event, from, to, slot)
+    and event.is_renamed_sheet(
+      after.sheet_of(slot.dive()),
+      (slot.round, slot.competitor),
+      from,
+      to,
+      matching,
+    )
+  claim after.score_at(slot) == renamed_score(before, slot.event, from, to, slot, matching)
 
   if before.sheet_of(slot.dive()) is some(kept) {
     prove every judge: Text {
       before.score_at(Slot { ..slot, judge }) == kept.score_from(judge)
     }
 
-    prove before.has_judge_of(slot) == kept.is_marked_by(slot.judge)
+    prove before.has_judge_of(slot, matching) == kept.is_marked_by(slot.judge, matching)
     if slot.competitor == to
         and before.sheet_of(Dive { ..slot.dive(), competitor: from }) is some(joining)
         and after.sheet_of(slot.dive()) is some(joined) {
-      prove joined.has_joined_score(kept, joining, slot.judge)
+      prove joined.has_joined_score(kept, joining, slot.judge, matching)
     }
   } else {
-    prove not before.has_judge_of(slot)
+    prove not before.has_judge_of(slot, matching)
   }
 }
 
 // Whatever rows it joins, a rename never loses a judge's mark or changes what they gave.
-pub proof fn rename_loses_no_mark(meet: Meet, from: Text, to: Text, slot: Slot) {
-  require can_rename(meet, slot.event, from, to), meet.score_at(slot) is not none
+pub proof fn rename_loses_no_mark(
+  meet: Meet,
+  from: Text,
+  to: Text,
+  slot: Slot,
+  matching: Matching,
+) {
+  require can_rename(meet, slot.event, from, to, matching), meet.score_at(slot) is not none
 
   spec competitor = if slot.competitor == from { to } else { slot.competitor }
   claim any judge: Text {
-    names.are_one_name(judge, slot.judge)
-      and renamed_score(meet, slot.event, from, to, Slot { ..slot, competitor, judge })
+    names.are_one_name(judge, slot.judge, matching)
+      and renamed_score(meet, slot.event, from, to, Slot { ..slot, competitor, judge }, matching)
         == meet.score_at(slot)
   }
 }

@@ -205,23 +205,42 @@ fn spelling(known: [Text], typed: Str) -> Text {
 // Returns the known name that this one means.
 pub fn closest(known: [Text], name: Str) -> Text? {
   claim (result is not none) == matches_any(name, known)
-  claim if result is some(found) { known.has(found) and are_one_name(found, name) }
+  claim if result is some(found) { known.has(found) and key(found) == key(name) }
   claim if known.has(name) { result == name }
 
-  // An earlier version could save two names that now match, and each has to stay within reach.
+  // An earlier version could save two names that now match. Each has to stay within reach, by the
+  // spellings that reached it then.
   if known.has(name) { return name }
+
+  narrow = narrow_key(name)
+  if known.first_where(other => narrow_key(other) == narrow) is some(found) { return found }
 
   name_key = key(name)
   known.first_where(other => key(other) == name_key)
 }
 
-pub fn matches(a: Str, b: Str) -> Bool {
-  claim result == are_one_name(a, b)
+// Earlier versions matched names narrowly, and the renames that they saved have to join just the
+// marks that they did then. So neither of these may ever change: a new rule needs a new case.
+pub type Matching = narrow | wide
 
-  a == b or key(a) == key(b)
+// How a rename tells whether two marks are from one judge. Two names that match on a saved panel
+// are two judges, and each of that event's marks is a narrow match for one name on it.
+pub fn judge_matching(meet: Meet, event: Str) -> Matching {
+  if are_distinct(meet.panel_of(event) else []) { :wide } else { :narrow }
 }
 
-pub spec fn are_one_name(a: Str, b: Str) -> Bool { key(a) == key(b) }
+pub fn matches(a: Str, b: Str, matching: Matching = :wide) -> Bool {
+  claim result == are_one_name(a, b, matching)
+
+  a == b or match matching {
+    :narrow => narrow_key(a) == narrow_key(b)
+    :wide => key(a) == key(b)
+  }
+}
+
+pub spec fn are_one_name(a: Str, b: Str, matching: Matching) -> Bool {
+  if matching is :narrow { narrow_key(a) == narrow_key(b) } else { key(a) == key(b) }
+}
 
 // Whether the name matches any of these. It's usually spelled the same, which is quicker to find.
 pub fn is_among(name: Str, known: [Text]) -> Bool {
@@ -261,9 +280,41 @@ fn dives_match(a: Dive, b: Dive) -> Bool {
   a.event == b.event and a.round == b.round and key(a.competitor) == key(b.competitor)
 }
 
-// Two names match if they have the same key. It ignores case, outer spaces, invisible
-// characters, and how many spaces of what kind make each gap.
-fn key(name: Str) -> Text {
+const dot_above: Char = '\u{307}'
+const tonos: Char = '\u{301}'
+const diaeresis: Char = '\u{308}'
+
+// Two names match if they have the same key. It ignores all that the narrow key does, whether an i
+// has a dot, and a Greek letter's tonos and diaeresis.
+fn key(name: Str) -> Text { with_plain_letters(narrow_key(name)) }
+
+fn with_plain_letters(take lowercase: Text) -> Text {
+  if lowercase.is_ascii() { return lowercase }
+
+  var plain = ""
+  var letter: Char = ' '  // the one that an accent would be on
+  for char in unicode.nfd(lowercase).chars {
+    if unicode.category(char) is not :nonspacing_mark {
+      letter = if char == 'ı' { 'i' } else { char }
+      plain.push_char(letter)
+    } else if not is_ignored_accent(char, letter) {
+      plain.push_char(char)
+    }
+  }
+
+  plain
+}
+
+fn is_ignored_accent(accent: Char, letter: Char) -> Bool {
+  if letter == 'i' { return accent == dot_above }
+  (accent == tonos or accent == diaeresis)
+    and unicode.is_letter(letter)
+    and unicode.script(letter) is :greek
+}
+
+// This ignores case, outer spaces, invisible characters, and how many spaces of what kind make each
+// gap.
+fn narrow_key(name: Str) -> Text {
   var shown = ""
   for char in name.chars {
     if unicode.is_default_ignorable(char) or unicode.category(char) is :format { continue }

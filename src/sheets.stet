@@ -1,5 +1,5 @@
 // One dive's marks, their trimmed average and its degree of difficulty.
-import ./names
+import ./names { Matching }
 
 pub type Score = Decimal(2) where it >= 0
 pub data Mark { judge: Text, score: Score }
@@ -82,71 +82,87 @@ pub fn Sheet.with_difficulty(take self, difficulty: Difficulty?) -> Sheet {
 }
 
 // Adds what the other sheet has and this one lacks: a difficulty, and other judges' marks.
-pub fn Sheet.joined_by(self, other: Sheet) -> Sheet {
-  claim result.is_join_of(self, other)
+pub fn Sheet.joined_by(self, other: Sheet, matching: Matching) -> Sheet {
+  claim result.is_join_of(self, other, matching)
   claim @is_blank() or not result.is_blank()
   claim every mark in result.marks { @marks.has(mark) or other.marks.has(mark) }
 
-  added = other.marks.filter(mark => not @has_judge(mark.judge))
+  added = other.marks.filter(mark => not @has_judge(mark.judge, matching))
   joined = ranked(@trim, @marks + added, @difficulty else other.difficulty)
-  prove every judge: Text { joined.has_joined_score(self, other, judge) } by {
-    joined_score(joined, self, other, judge)
+  prove every judge: Text { joined.has_joined_score(self, other, judge, matching) } by {
+    joined_score(joined, self, other, judge, matching)
   }
 
   joined
 }
 
-pub spec fn Sheet.is_join_of(self, kept: Sheet, joining: Sheet) -> Bool {
+pub spec fn Sheet.is_join_of(self, kept: Sheet, joining: Sheet, matching: Matching) -> Bool {
   @trim == kept.trim
     and @difficulty == (kept.difficulty else joining.difficulty)
-    and every judge: Text { @has_joined_score(kept, joining, judge) }
+    and every judge: Text { @has_joined_score(kept, joining, judge, matching) }
 }
 
-pub spec fn Sheet.has_joined_score(self, kept: Sheet, joining: Sheet, judge: Text) -> Bool {
+pub spec fn Sheet.has_joined_score(
+  self,
+  kept: Sheet,
+  joining: Sheet,
+  judge: Text,
+  matching: Matching,
+) -> Bool {
   opaque
   @score_from(judge)
-    == if kept.is_marked_by(judge) { kept.score_from(judge) } else { joining.score_from(judge) }
+    == if kept.is_marked_by(judge, matching) {
+      kept.score_from(judge)
+    } else {
+      joining.score_from(judge)
+    }
 }
 
-proof fn joined_score(joined: Sheet, kept: Sheet, joining: Sheet, judge: Text) {
+proof fn joined_score(joined: Sheet, kept: Sheet, joining: Sheet, judge: Text, matching: Matching) {
   require every mark in kept.marks { joined.marks.has(mark) }
-  require every mark in joining.marks { kept.is_marked_by(mark.judge) or joined.marks.has(mark) }
-  require every mark in joined.marks {
-    kept.marks.has(mark) or (joining.marks.has(mark) and not kept.is_marked_by(mark.judge))
+  require every mark in joining.marks {
+    kept.is_marked_by(mark.judge, matching) or joined.marks.has(mark)
   }
 
-  claim joined.has_joined_score(kept, joining, judge)
+  require every mark in joined.marks {
+    kept.marks.has(mark)
+      or (joining.marks.has(mark) and not kept.is_marked_by(mark.judge, matching))
+  }
+
+  claim joined.has_joined_score(kept, joining, judge, matching)
 }
 
-fn Sheet.has_judge(self, judge: Str) -> Bool {
-  claim result == @is_marked_by(judge)
+fn Sheet.has_judge(self, judge: Str, matching: Matching) -> Bool {
+  claim result == @is_marked_by(judge, matching)
 
-  @marks.any(mark => names.matches(mark.judge, judge))
+  @marks.any(mark => names.matches(mark.judge, judge, matching))
 }
 
-pub spec fn Sheet.is_marked_by(self, judge: Str) -> Bool {
+pub spec fn Sheet.is_marked_by(self, judge: Str, matching: Matching) -> Bool {
   any name: Text {
-    names.are_one_name(name, judge) and @score_from(name) is not none
+    names.are_one_name(name, judge, matching) and @score_from(name) is not none
   }
 }
 
 // Returns a mark from each sheet, if one judge gave them different ones.
-pub fn Sheet.conflict_with(self, other: Sheet) -> (Mark, Mark)? {
-  claim (result is none) == @agrees_with(other)
+pub fn Sheet.conflict_with(self, other: Sheet, matching: Matching) -> (Mark, Mark)? {
+  claim (result is none) == @agrees_with(other, matching)
 
   for own in @marks {
     for mark in other.marks {
-      if mark.score != own.score and names.matches(mark.judge, own.judge) { return (own, mark) }
+      if mark.score != own.score and names.matches(mark.judge, own.judge, matching) {
+        return (own, mark)
+      }
     }
   }
 
   none
 }
 
-pub spec fn Sheet.agrees_with(self, other: Sheet) -> Bool {
+pub spec fn Sheet.agrees_with(self, other: Sheet, matching: Matching) -> Bool {
   every own in @marks {
     every mark in other.marks {
-      if names.are_one_name(mark.judge, own.judge) { mark.score == own.score }
+      if names.are_one_name(mark.judge, own.judge, matching) { mark.score == own.score }
     }
   }
 }

@@ -8,11 +8,16 @@ import io
 import json { Json }
 import ./journal { JournalError }
 import ./meets { Change, Dive, Event, Meet, Panel, Refusal, RoundCount, RoundNumber, Slot }
-import ./names
+import ./names { Matching }
 import ./sheets { Difficulty, Score, Trim }
 
-data Entry { change: Change, averages: List<Average> }
-Entry is Json { is_saved = true }
+// Only a rename uses `matching`. One that doesn't give it was made with the narrow kind.
+data Entry { change: Change, averages: List<Average>, matching: Matching = :narrow }
+
+Entry is Json {
+  is_saved = true
+  omits_defaults = true
+}
 
 // A dive's average in the event that was changed. It's none if the dive has too few marks.
 data Average { competitor: Text, average: Score?, round: RoundNumber = 1 }
@@ -144,7 +149,7 @@ fn apply_and_encode(edit meet: Meet, change: Change) -> Text {
     }
   }
 
-  meet.apply(change)
+  meet.apply(change, matching_for(meet, change))
   json.encode(entry_for(meet, change))
 }
 
@@ -206,12 +211,16 @@ fn decode(line: [u8]) -> Entry? {
 }
 
 fn follow(edit meet: Meet, entry: Entry) {
-  meet.apply(entry.change) catch _ { fail InvalidReason.refused }
+  meet.apply(entry.change, entry.matching) catch _ { fail InvalidReason.refused }
   if entry.averages != averages_after(meet, entry.change) { fail InvalidReason.wrong_averages }
 }
 
 fn entry_for(meet: Meet, change: Change) -> Entry {
-  Entry { change, averages: averages_after(meet, change) }
+  Entry { change, averages: averages_after(meet, change), matching: matching_for(meet, change) }
+}
+
+fn matching_for(meet: Meet, change: Change) -> Matching {
+  if change is :rename(event, _, _) { names.judge_matching(meet, event) } else { :narrow }
 }
 
 // Returns each average that the change may have moved, from a meet in which it has been made.

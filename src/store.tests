@@ -69,7 +69,8 @@ test "one line holds a rename, and both names' averages in every round" {
   expect io.read_text("meet/changes.jsonl").lines()[4..] == [
     `{"change":{"rename":["3m","Ann","Bo"]},"averages":[`
       + `{"competitor":"Ann","average":null},{"competitor":"Ann","average":null,"round":2},`
-      + `{"competitor":"Bo","average":7.50},{"competitor":"Bo","average":null,"round":2}]}`,
+      + `{"competitor":"Bo","average":7.50},{"competitor":"Bo","average":null,"round":2}],`
+      + `"matching":"wide"}`,
   ]
 }
 

@@ -30,7 +30,7 @@ fn has_outlived_twin(lines: [u8], removal: Change, competitor: Str) -> Bool {
   var survivors = Set<Text>()  // the competitors for whom the answer is yes, so far
   for line in lines.split('\n') {
     if line.is_empty() { continue }
-    change = change_in(line)
+    Entry { change, matching, .. } = entry_in(line)
     if change is :withdraw(_) | :difficulty(_, none) | :rename(_, _, _) {
       for name in watched {
         twin = aimed_at(name, removal)
@@ -47,7 +47,7 @@ fn has_outlived_twin(lines: [u8], removal: Change, competitor: Str) -> Bool {
 
     is_left_out = change.dive() is some(dive) and not watched.has(dive.competitor)
     if not is_left_out {
-      meet.apply(change) catch _ { panic("no change depends on a dive that's left out") }
+      meet.apply(change, matching) catch _ { panic("no change depends on a dive that's left out") }
     }
 
     survivors.retain(name => has_target(meet, aimed_at(name, removal)))
@@ -60,15 +60,15 @@ fn names_in_renames(lines: [u8]) -> List<Text> {
   var found = List<Text>()
   for line in lines.split('\n') {
     // Looking for the word first saves decoding every line.
-    if line.contains("rename") and change_in(line) is :rename(_, from, to) { found += [from, to] }
+    if line.contains("rename") and entry_in(line).change is :rename(_, from, to) {
+      found += [from, to]
+    }
   }
 
   found
 }
 
-fn change_in(line: [u8]) -> Change {
-  (decode(line) else panic("the lines have been replayed")).change
-}
+fn entry_in(line: [u8]) -> Entry { decode(line) else panic("the lines have been replayed") }
 
 // Returns the same removal for another competitor.
 fn aimed_at(competitor: Str, removal: Change) -> Change {
