@@ -204,11 +204,12 @@ test "a withdrawal that's refused for having been made already outlasts a power 
   expect load("meet").score_at(ann("b")) is none
 }
 
-// The first three match, and an earlier version could save a mark under each.
+// All but the last match, and an earlier version could save a mark under each.
 table Name | text: Str {
-  plain    | "a"
-  upper    | "A"
-  padded   | "a\u{200b}"
+  plain    | "i"
+  upper    | "I"
+  padded   | "i\u{200b}"
+  dotless  | "ı"
   other    | "b"
 }
 
@@ -227,11 +228,14 @@ fn commit_unmatched(places: [Place]) {
   }
 }
 
-// Given a spelling, this sets a panel that covers every Name.
+// Given a spelling, this sets a panel that covers every Name. The dotless one gives a panel
+// with two names that match, as an earlier version's could have.
 fn commit_panel(spelling: Name?) {
   first = spelling else return
   second = if first is :other { Name.plain } else { Name.other }
-  _ = commit("meet", :panel("3m", [first.text, second.text]))
+  var panel: Panel = [first.text, second.text]
+  if first is :dotless { panel.push(Name.upper.text) }
+  _ = commit("meet", :panel("3m", panel))
 }
 
 test "a change that's made again does nothing more, whatever names the meet has" (
@@ -310,7 +314,7 @@ test "a correction that's made again doesn't move on to a second judge whose nam
   ])
   change = Change.correct(Place { competitor: :plain, judge: :padded }.slot(), 8)
   for _ in 0..2 {
-    expect commit("meet", change).meet.events["3m"].sheets[(1, "a")].average == 7.5
+    expect commit("meet", change).meet.events["3m"].sheets[(1, "i")].average == 7.5
   }
 }
 
@@ -390,8 +394,8 @@ test "a new name that matches two competitors means the other one, unless it's t
 test "a renamed competitor's twin follows them only if it's named exactly" {
   commit_twins()
   _ = commit("meet", Name.plain.renamed(:other))
-  expect commit("meet", Name.plain.renamed(:other)) fails Refusal.twin_renamed("3m", "A")
-  expect commit("meet", :rename("3M", " A ", "B")).change == Name.upper.renamed(:other)
+  expect commit("meet", Name.plain.renamed(:other)) fails Refusal.twin_renamed("3m", "I")
+  expect commit("meet", :rename("3M", " I ", "B")).change == Name.upper.renamed(:other)
 }
 
 test "a withdrawn mark's twin has to be named exactly, whether it was renamed before or since" {
