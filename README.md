@@ -159,6 +159,9 @@ These limits apply to all the rules below:
 - They hold for commands that end without a panic or running out of memory.
 - Which spellings count as one name is only tested. Two spellings that don't match are two people,
   so a judge who's entered under both has two marks.
+- A rename that an earlier version saved, or one in an event whose panel has two names that now match,
+  still takes `Yılmaz` and `YILMAZ` for two judges. Which of such a panel's names a third spelling
+  means is only tested.
 - The numbers are proved, but printing them is only tested.
 
 ### Averages, points and standings
@@ -181,8 +184,8 @@ These limits apply to all the rules below:
 - A change that doesn't fit the meet leaves it as it was, and writes to no file.
 - Recording never replaces a mark with another, and correcting or withdrawing needs one to be there.
 - In a meet that this version started, a judge has at most one mark for a dive, an event has one
-  spelling, and so does each competitor in it. An earlier version may have saved one name in two
-  spellings. They stay apart, and the marks under both count.
+  spelling, and so does each competitor in it and each judge on its panel. An earlier version may
+  have saved one name in two spellings. They stay apart, and the marks under both count.
 - Every listed dive has a mark or a difficulty, and is in one of its event's rounds. A change to a
   dive without `--round` only succeeds in an event with one round.
 - In an event with a panel, every mark is from a judge on it. A newly recorded mark takes the panel's
@@ -229,7 +232,7 @@ match.
 - That commands which run at once don't disturb each other, and that damage and an old head are
   reported.
 - Backing up and restoring. test/backup.py runs both commands as they're written above.
-- That a meet from an earlier version opens with the same marks and averages, in round 1.
+- That a meet from an earlier version opens with the same marks and averages.
 - That a valid command is accepted, and that one which is run again does nothing more.
 - Parsing the command line, which names match or are blank, breaking ties between marks, the order
   of a round's rows, and all that's printed, including the `?` cells and the digits of points.

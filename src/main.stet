@@ -112,7 +112,8 @@ type Name = TypedName
 
 type Judges = List<Name>
   where not it.is_empty(), "needs at least one name",
-    names.are_distinct(it.map(judge => judge.text)), "can't have two names that match"
+    names.are_distinct(it.map(judge => copy unicode.trim(judge.text))),
+    "can't have two names that match"
 
 // Invisible names were once accepted, and what was saved under one can be withdrawn or renamed.
 type SavedName = TypedName where is_name(it.text), "can't be blank or have control characters"
@@ -131,6 +132,7 @@ fn run(folder: Path, command: Command) -> Text {
   claim if command is :show(_) | :standings(_) { save never called }
   claim save.calls.size <= 1
   claim before save(saved_in, change, _) { saved_in == folder and asks_for(command, change) }
+  claim before save(_, change, _) { not names.repeats_a_judge(change) }
   claim before save(_, _, is_round_assumed) {
     if command is :record(_, _, _, _, options)
         | :correct(_, _, _, _, options)

@@ -5,7 +5,7 @@ import ./meets { Change, Dive, Meet, Slot }
 
 pub fn respell(meet: Meet, change: Change) -> Change {
   claim is_respelling(result, change)
-  claim adds_no_second_spelling(meet, result)
+  claim repeats_a_judge(change) or adds_no_second_spelling(meet, result)
 
   // A new mark takes the panel's spelling.
   claim if result is :record(slot, _)
@@ -65,7 +65,7 @@ spec fn is_spelling(name: Str, typed: Str) -> Bool {
 }
 
 // No two events have matching names, nor two competitors in an event, whatever their rounds, nor
-// two of a dive's judges.
+// two of a dive's judges, nor two on a panel.
 pub spec fn has_distinct_names(meet: Meet) -> Bool {
   (every a: Text, b: Text {
     if meet.events.has(a) and meet.events.has(b) { not clash(a, b) }
@@ -76,6 +76,16 @@ pub spec fn has_distinct_names(meet: Meet) -> Bool {
     and (every a: Slot, b: Slot {
       if meet.score_at(a) is not none and meet.score_at(b) is not none { not judges_clash(a, b) }
     })
+    and (every event: Text {
+      if meet.panel_of(event) is some(panel) { has_no_clash(panel) }
+    })
+}
+
+pub spec fn has_no_clash(panel: [Text]) -> Bool { panel.all_distinct(name => key(name)) }
+
+// It sets a panel with two names that match, which the command line never does.
+pub spec fn repeats_a_judge(typed: Change) -> Bool {
+  typed is :panel(_, panel) and not panel.all_distinct(name => key(unicode.trim(name)))
 }
 
 // These are two spellings of one name.
@@ -89,6 +99,7 @@ spec fn judges_clash(a: Slot, b: Slot) -> Bool { a.dive() == b.dive() and clash(
 
 pub spec fn adds_no_second_spelling(meet: Meet, change: Change) -> Bool {
   if not has_distinct_names(meet) { return true }
+  if change is :panel(_, panel) and not has_no_clash(panel) { return false }
   match change {
     :trim(name, _) | :panel(name, _) | :rounds(name, _) => every other: Text {
       if meet.events.has(other) { not clash(other, name) }
@@ -208,6 +219,11 @@ pub fn closest(known: [Text], name: Str) -> Text? {
   claim if result is some(found) { known.has(found) and key(found) == key(name) }
   claim if known.has(name) { result == name }
 
+  // There's no choice to make unless two of the known names match.
+  claim if has_no_clash(known) {
+    every other in known { (result == other) == (key(other) == key(name)) }
+  }
+
   // An earlier version could save two names that now match. Each has to stay within reach, by the
   // spellings that reached it then.
   if known.has(name) { return name }
@@ -226,6 +242,8 @@ pub type Matching = narrow | wide
 // How a rename tells whether two marks are from one judge. Two names that match on a saved panel
 // are two judges, and each of that event's marks is a narrow match for one name on it.
 pub fn judge_matching(meet: Meet, event: Str) -> Matching {
+  claim if has_distinct_names(meet) { result is :wide }
+
   if are_distinct(meet.panel_of(event) else []) { :wide } else { :narrow }
 }
 
@@ -252,10 +270,13 @@ pub fn is_among(name: Str, known: [Text]) -> Bool {
 }
 
 pub spec fn matches_any(name: Str, known: [Text]) -> Bool {
+  opaque
   any other in known { other == name or key(other) == key(name) }
 }
 
 pub fn are_distinct(names: [Text]) -> Bool {
+  claim result == names.all_distinct(name => key(name))
+
   Set.of(names.map(name => key(name))).size == names.size
 }
 
@@ -286,9 +307,8 @@ const diaeresis: Char = '\u{308}'
 
 // Two names match if they have the same key. It ignores all that the narrow key does, whether an i
 // has a dot, and a Greek letter's tonos and diaeresis.
-fn key(name: Str) -> Text { with_plain_letters(narrow_key(name)) }
-
-fn with_plain_letters(take lowercase: Text) -> Text {
+fn key(name: Str) -> Text {
+  lowercase = narrow_key(name)
   if lowercase.is_ascii() { return lowercase }
 
   var plain = ""

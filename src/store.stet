@@ -65,7 +65,7 @@ pub fn commit(folder: Path, requested: Change, is_round_assumed: Bool = false) -
     result.meet.rounds_in(result.change.event_name()) == 1
   }
 
-  claim if succeeds {
+  claim if succeeds and not names.repeats_a_judge(requested) {
     last replay returned loaded
       and (not names.has_distinct_names(loaded) or names.has_distinct_names(result.meet))
   }
