@@ -138,9 +138,9 @@ folder, so that command can print `saved`, lose its change and damage the folder
 
 A change is added to the log and synced, and is then committed by replacing the head atomically.
 So a crash leaves at most one change past the head's size: `show` ignores it, and the next change
-that's accepted cuts it off. A refused command leaves both files as they were. A second change there
-means that head.json is an old one. That's damage, as is anything wrong before the head's size, and
-every command then refuses to go on.
+that's accepted cuts it off. A second change there means that head.json is an old one. That's damage,
+as is anything wrong before the head's size, and every command then refuses to go on. A refused
+command leaves both files byte for byte as they were.
 
 The two files have to be kept together. A head that's just one change old looks like a crash, so that
 change is hidden, and is lost once another is saved. If an older one is reported, put the right head
@@ -160,7 +160,7 @@ These limits apply to all the rules below:
 - Which spellings count as one name is only tested. Two spellings that don't match are two people,
   so a judge who's entered under both has two marks.
 - A rename that an earlier version saved, or one in an event whose panel has two names that now match,
-  still takes `Yılmaz` and `YILMAZ` for two judges. Which of such a panel's names a third spelling
+  still takes `Yılmaz` and `YILMAZ` for two judges. Which of two such saved names a third spelling
   means is only tested.
 - The numbers are proved, but printing them is only tested.
 
