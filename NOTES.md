@@ -1,11 +1,5 @@
 # Notes
 
-## Open questions about the spec
-- Are two names on a saved panel that now match, such as `Yılmaz` and `YILMAZ`, still two judges? The
-  ticket says that saved names stay apart, but no earlier rule covered a panel that has both. They're
-  kept as two: each has its own mark or `?`, points wait for both, and a rename keeps both marks.
-  Setting a panel with just one of them ends that.
-
 ## Rules that must always hold
 1. Once I've been told that a change is saved, it's there after any crash, even one during recovery.
 2. A mark and its effect on the average are saved together or not at all.
@@ -69,6 +63,8 @@
 - Two names that an earlier version saved, and that now match, stay apart, in the standings too.
   Each is reached by its exact spelling, in every round. Another spelling means one with the same
   kind of i and the same Greek accents, if there is one, so `yılmaz` is `Yılmaz` and not `YILMAZ`.
+- Two names on a saved panel that now match are still two judges. Each has its own mark or `?`, points
+  wait for both, and a rename keeps both marks. Setting a panel with just one of them ends that.
 - `withdraw` can still remove a mark that an earlier version saved under an invisible name, or under
   one of two names that now match, if that name is typed exactly. Once one of two such marks has
   gone, no other spelling withdraws the second, so that running the command again can't. The same goes
