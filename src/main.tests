@@ -9,19 +9,77 @@ import ./model { Complaint, Judge, Model, Row, Spelling, Spellings, Step }
 
 fn scores(arguments: Str) -> CommandResult { run_command("meet {arguments}") }
 
+fn printed(lines: [Text]) -> CommandResult { CommandResult { stdout: as_text(lines) } }
+
 fn refusal(message: Str) -> CommandResult {
   CommandResult { exit_code: 1, stderr: "scores: {message}\n" }
 }
 
-const heading = "3m (drops 1 lowest, 1 highest)\n"
+fn as_text(lines: [Text]) -> Text { lines.join("\n") + "\n" }
+
+fn with_no_meet(scene: fn()) { scenarios.run(main, autostart: false, scene) }
 
 // Runs a test's commands on a meet in which Ann has three marks.
 fn with_meet(scene: fn()) {
-  scenarios.run(main, autostart: false, () => {
+  with_no_meet(() => {
     expect scores("trim 3m --lowest 1 --highest 1") == CommandResult { stdout: "saved\n" + heading }
     for mark in ["J1 7", "J2 6", "J3 9.5"] { expect scores("record 3m Ann {mark}").exit_code == 0 }
     scene()
   })
+}
+
+const heading = "3m (drops 1 lowest, 1 highest)\n"
+
+fn round_heading(round: Int, count: Int) -> Text {
+  "3m, round {round} of {count} (drops 1 lowest, 1 highest)\n"
+}
+
+// Gives Ann and Anne a row each in round 1, and a mark each from J1 in round 2.
+fn split_ann() {
+  for command in [
+    "rounds 3m 2",
+    "record 3m Anne J4 8 --round 1",
+    "difficulty 3m Anne 2 --round 1",
+    "record 3m Ann J1 5 --round 2",
+    "record 3m Anne j1 5 --round 2",
+  ] {
+    expect scores(command).exit_code == 0
+  }
+}
+
+// What a meet's folder holds.
+data MeetFiles { log: Text, head: Text }
+
+// Runs a test's commands on a meet that was saved before it began.
+fn with_saved_meet(files: MeetFiles, scene: fn()) {
+  with_no_meet(() => {
+    write_meet(files)
+    scene()
+  })
+}
+
+// Returns the log with a head that covers all of it.
+fn committed(log: Str) -> MeetFiles {
+  MeetFiles { log, head: "\{\"size\":{log.size},\"crc32\":{crc.crc32(0, log)}}" }
+}
+
+fn read_meet() -> MeetFiles {
+  MeetFiles {
+    log: read_file("meet/changes.jsonl") else panic("the meet has a log"),
+    head: read_file("meet/head.json") else panic("the meet has a head"),
+  }
+}
+
+fn write_meet(files: MeetFiles) {
+  write_file("meet/changes.jsonl", files.log)
+  write_file("meet/head.json", files.head)
+}
+
+// Saves an 8 from J1 without going through the command, so that the name isn't checked or matched.
+fn add_first_mark_to_files(competitor: Str) {
+  line = `{"change":{"record":[{"event":"3m","competitor":"NAME","judge":"J1"},8.00]},`
+    + `"averages":[{"competitor":"NAME","average":null}]}`
+  write_meet(committed(read_meet().log + line.replace("NAME", competitor) + "\n"))
 }
 
 test "a correction lets a dropped mark count again" with scenarios {
@@ -123,7 +181,7 @@ test "an unknown command called MARK isn't taken for a bad mark" with scenarios 
 }
 
 // A version with no limit on marks saved these, and J3's 75 was meant to be 7.5.
-const earlier_log: List<Text> = [
+const unlimited_marks_log: List<Text> = [
   `{"change":{"trim":["3m",{"lowest":1,"highest":1}]},"averages":[]}`,
   `{"change":{"record":[{"event":"3m","competitor":"Ann","judge":"J1"},7.00]},`
     + `"averages":[{"competitor":"Ann","average":null}]}`,
@@ -138,12 +196,9 @@ const earlier_log: List<Text> = [
     + `"averages":[{"competitor":"Cy","average":6.50}]}`,
 ]
 
-fn with_earlier_meet(scene: fn()) {
-  scenarios.run(main, autostart: false, () => {
-    write_file("meet/changes.jsonl", earlier_log.join("\n") + "\n")
-    write_file("meet/head.json", `{"size":767,"crc32":114354416}` + "\n")
-    scene()
-  })
+const unlimited_marks_meet = MeetFiles {
+  log: as_text(unlimited_marks_log),
+  head: `{"size":767,"crc32":114354416}` + "\n",
 }
 
 test "a higher mark that's already saved shows and counts until it's changed" with scenarios {
@@ -151,7 +206,7 @@ test "a higher mark that's already saved shows and counts until it's changed" wi
     ("correct 3m Ann J3 7.5", "Ann  6.83  j2=6.00  J1=7.00  J3=7.50"),
     ("withdraw 3m Ann J3", "Ann  6.50  j2=6.00  J1=7.00"),
   )
-  with_earlier_meet(() => {
+  with_saved_meet(unlimited_marks_meet, () => {
     expect scores("show").stdout.lines() == [
       "3m (drops 1 lowest, 1 highest)",
       "Ann              7.00  (j2=6.00)  J1=7.00  (J3=75.00)",
@@ -185,7 +240,7 @@ test "a panel refuses other judges, and can't leave out one who has a mark" with
 test "a meet from an earlier version gets a panel, and its rows show the marks that aren't in"
     with scenarios {
   listed = "3m (drops 1 lowest, 1 highest; panel J1, J2, J3, J10)\n"
-  with_earlier_meet(() => {
+  with_saved_meet(unlimited_marks_meet, () => {
     expect scores("panel 3m J1 J2 J10")
       == refusal("that panel leaves out J3, who has marked Ann in 3m")
     expect scores("panel 3M J1 J2 J3 J10").stdout
@@ -221,10 +276,6 @@ test "a panel with no judge, a bad name or two that match is a usage error" with
 
     expect read_file("meet/changes.jsonl") == log
   })
-}
-
-fn round_heading(round: Int, count: Int) -> Text {
-  "3m, round {round} of {count} (drops 1 lowest, 1 highest)\n"
 }
 
 test "each round has its own table, in the order that it was entered" with scenarios {
@@ -341,13 +392,14 @@ const one_round_log: List<Text> = [
     + `"averages":[{"competitor":"Ann","average":7.33}]}`,
 ]
 
-fn printed(lines: [Text]) -> CommandResult { CommandResult { stdout: lines.join("\n") + "\n" } }
+const one_round_meet = MeetFiles {
+  log: as_text(one_round_log),
+  head: `{"size":951,"crc32":3268904177}` + "\n",
+}
 
 test "a meet from an earlier version gets difficulties, a second round and standings"
     with scenarios {
-  scenarios.run(main, autostart: false, () => {
-    write_file("meet/changes.jsonl", one_round_log.join("\n") + "\n")
-    write_file("meet/head.json", `{"size":951,"crc32":3268904177}` + "\n")
+  with_saved_meet(one_round_meet, () => {
     expect scores("difficulty 3m Ann 2.4") == printed([
       "saved",
       "3m (drops 0 lowest, 0 highest)",
@@ -404,7 +456,7 @@ test "a meet from an earlier version gets difficulties, a second round and stand
 
 test "equal totals share a place, are listed by name, and skip the places that they cover"
     with scenarios {
-  scenarios.run(main, autostart: false, () => {
+  with_no_meet(() => {
     for command in ["trim 3m --lowest 0 --highest 0", "rounds 3m 2"] {
       expect scores(command).exit_code == 0
     }
@@ -494,10 +546,13 @@ const split_log: List<Text> = [
     + `"averages":[{"competitor":"Anne","average":8.00}]}`,
 ]
 
+const split_meet = MeetFiles {
+  log: as_text(split_log),
+  head: `{"size":2457,"crc32":2696719730}` + "\n",
+}
+
 test "a meet from an earlier version has its split competitors joined" with scenarios {
-  scenarios.run(main, autostart: false, () => {
-    write_file("meet/changes.jsonl", split_log.join("\n") + "\n")
-    write_file("meet/head.json", `{"size":2457,"crc32":2696719730}` + "\n")
+  with_saved_meet(split_meet, () => {
     expect scores("rename 3m anne ANN") == printed([
       "saved",
       "3m, round 1 of 2 (drops 1 lowest, 1 highest; panel J1, J2, J3)",
@@ -564,19 +619,6 @@ test "a rename needs a meet, an event, a listed dive and a good name, and takes 
 
     expect read_file("meet/changes.jsonl") == log
   })
-}
-
-// Gives Ann and Anne a row each in round 1, and a mark each from J1 in round 2.
-fn split_ann() {
-  for command in [
-    "rounds 3m 2",
-    "record 3m Anne J4 8 --round 1",
-    "difficulty 3m Anne 2 --round 1",
-    "record 3m Ann J1 5 --round 2",
-    "record 3m Anne j1 5 --round 2",
-  ] {
-    expect scores(command).exit_code == 0
-  }
 }
 
 test "a judge's two different marks in one round stop the rename in every round" with scenarios {
@@ -721,15 +763,8 @@ const turkish_and_greek_log: List<Text> = [
     + `"averages":[{"competitor":"José","average":null}]}`,
 ]
 
-fn with_log(lines: [Text], scene: fn()) {
-  scenarios.run(main, autostart: false, () => {
-    write_log(lines.join("\n") + "\n")
-    scene()
-  })
-}
-
 test "a Turkish or Greek name in capitals is the same person" with scenarios {
-  with_log(turkish_and_greek_log, () => {
+  with_saved_meet(committed(as_text(turkish_and_greek_log)), () => {
     for (command, row) in [
       ("record 3m Ann YILMAZ 9", "Ann  6.00  (J2=5.00)  J3=6.00  (Yılmaz=9.00)"),
       ("record 3m ipek J2 6", "İpek  no average yet  J1=5.00  J2=6.00"),
@@ -746,7 +781,7 @@ test "a Turkish or Greek name in capitals is the same person" with scenarios {
 }
 
 test "a new rename and a new panel take Yılmaz and YILMAZ for one judge" with scenarios {
-  with_log(turkish_and_greek_log[..4], () => {
+  with_saved_meet(committed(as_text(turkish_and_greek_log[..4])), () => {
     before = scores("show")
     expect scores("panel 3m J2 J3 Yılmaz YILMAZ").exit_code == 2
     expect scores("record 3m Anne YILMAZ 8").exit_code == 0
@@ -776,7 +811,7 @@ const twin_heading = "3m (drops 0 lowest, 0 highest; panel Yılmaz, YILMAZ)\n"
 
 test "a meet opens as it did, though its panel and a joined row have names that now match"
     with scenarios {
-  with_log(twin_judges_log, () => {
+  with_saved_meet(committed(as_text(twin_judges_log)), () => {
     expect scores("show").stdout == twin_heading + "Ann  8.50  YILMAZ=8.00  Yılmaz=9.00\n"
     expect scores("correct 3m Ann Yılmaz 7").stdout
       == "saved\n{twin_heading}Ann  7.50  Yılmaz=7.00  YILMAZ=8.00\n"
@@ -787,7 +822,7 @@ test "an earlier rename keeps both judges' marks, and each spelling reaches the 
     with scenarios {
   (mark, average) = each(("8.00", "8.50"), ("9.00", "9.00"))
   lines = twin_judges_log.filter(line => not line.contains("panel"))
-  with_log(lines.map(line => line.replace("8.00", mark).replace("8.50", average)), () => {
+  with_saved_meet(committed(as_text(lines).replace("8.00", mark).replace("8.50", average)), () => {
     expect scores("show").stdout.lines()[1] == "Ann  {average}  YILMAZ={mark}  Yılmaz=9.00"
     expect scores("correct 3m Ann yilmaz 5").stdout.lines()[2]
       == "Ann  7.00  YILMAZ=5.00  Yılmaz=9.00"
@@ -798,7 +833,7 @@ test "an earlier rename keeps both judges' marks, and each spelling reaches the 
 test "two names on a saved panel are still two judges, and the points wait for both"
     with scenarios {
   second_mark = each("record 3m Ann YILMAZ 8", "record 3m Ann yilmaz 8", "rename 3m Anne Ann")
-  with_log(twin_judges_log[..4], () => {
+  with_saved_meet(committed(as_text(twin_judges_log[..4])), () => {
     expect scores("difficulty 3m Ann 2").stdout
       == "saved\n{twin_heading}Ann  9.00  DD 2.0: ?  Yılmaz=9.00  YILMAZ=?\n"
     for command in ["correct 3m Ann YILMAZ 8", "withdraw 3m Ann YILMAZ"] {
@@ -854,23 +889,10 @@ test "withdrawing one of two matching marks again doesn't remove the other" with
   })
 }
 
-// Saves an 8 from J1 without going through the command, so that the name isn't checked or matched.
-fn add_first_mark_to_files(competitor: Str) {
-  log = read_file("meet/changes.jsonl") else panic("the meet has a log")
-  line = `{"change":{"record":[{"event":"3m","competitor":"NAME","judge":"J1"},8.00]},`
-    + `"averages":[{"competitor":"NAME","average":null}]}`
-  write_log(log + line.replace("NAME", competitor) + "\n")
-}
-
-fn write_log(log: Str) {
-  write_file("meet/changes.jsonl", log)
-  write_file("meet/head.json", "\{\"size\":{log.size},\"crc32\":{crc.crc32(0, log)}}")
-}
-
 test "a mark that was altered on the disk is reported and not shown" with scenarios {
   with_meet(() => {
-    log = read_file("meet/changes.jsonl") else panic("the meet has a log")
-    write_file("meet/changes.jsonl", log.replace("9.50", "9.00"))
+    files = read_meet()
+    write_meet(MeetFiles { ..files, log: files.log.replace("9.50", "9.00") })
     expect scores("show") == CommandResult {
       exit_code: 3,
       stderr: "scores: meet is damaged: changes.jsonl doesn't match the checksum in head.json\n",
@@ -881,21 +903,20 @@ test "a mark that was altered on the disk is reported and not shown" with scenar
 test "an old head is reported by every command, and no later mark is erased" with scenarios {
   (later_marks, sample) = (each(2, 3), each(Sample.all))
   with_meet(() => {
-    old_head = read_file("meet/head.json") else panic("the meet has a head")
+    old_head = read_meet().head
     for judge in 0..later_marks { expect scores("record 3m Bo K{judge} 8").exit_code == 0 }
-    head = read_file("meet/head.json") else panic("the meet has a head")
-    (log, shown) = (read_file("meet/changes.jsonl"), scores("show"))
+    (files, shown) = (read_meet(), scores("show"))
 
-    write_file("meet/head.json", old_head)
+    write_meet(MeetFiles { ..files, head: old_head })
     expect run_command(sample.arguments) == CommandResult {
       exit_code: 3,
       stderr: "scores: meet is damaged: "
         + "head.json is older than changes.jsonl, and leaves out saved changes\n",
     }
 
-    expect read_file("meet/changes.jsonl") == log and read_file("meet/head.json") == old_head
+    expect read_meet() == MeetFiles { ..files, head: old_head }
 
-    write_file("meet/head.json", head)
+    write_meet(files)
     expect scores("show") == shown
   })
 }
@@ -908,17 +929,16 @@ const two_mark_log: List<Text> = [
     + `"averages":[{"competitor":"Bo","average":8.00}]}`,
 ]
 
-fn meet_files() -> (Text?, Text?) {
-  (read_file("meet/changes.jsonl"), read_file("meet/head.json"))
+const one_change_old = MeetFiles {
+  log: as_text(two_mark_log),
+  head: `{"size":191,"crc32":1718866055}` + "\n",
 }
 
 test "a refusal under a head that's one change old doesn't erase that change" with scenarios {
-  scenarios.run(main, autostart: false, () => {
-    write_file("meet/changes.jsonl", two_mark_log.join("\n") + "\n")
-    write_file("meet/head.json", `{"size":191,"crc32":1718866055}` + "\n")
-    before = meet_files()
+  with_saved_meet(one_change_old, () => {
+    before = read_meet()
     expect scores("withdraw 3m Cy J1") == refusal("J1 hasn't marked Cy in 3m")
-    expect meet_files() == before
+    expect read_meet() == before
   })
 }
 
@@ -938,7 +958,7 @@ fn unaligned(result: CommandResult) -> CommandResult {
 }
 
 fn check_against_model(steps: [(Step, Spellings)]) {
-  scenarios.run(main, autostart: false, () => {
+  with_no_meet(() => {
     var expected = Model {}
     for (step, spellings) in steps {
       answer = (CommandResult {
@@ -1166,14 +1186,14 @@ test "whatever fails while an earlier crash is cleaned up, nothing is lost" with
   torn = `{"change":{"rec`
   leftover = each(torn + "", torn + "x".repeat(500) + "\n")
   with_meet(() => {
-    log = read_file("meet/changes.jsonl") else panic("the meet has a log")
-    write_file("meet/changes.jsonl", log + leftover)
+    files = read_meet()
+    write_meet(MeetFiles { ..files, log: files.log + leftover })
     check_survives_faults(Sample.correct.arguments)
   })
 }
 
 test "whatever fails, a new meet can be started" with scenarios {
-  scenarios.run(main, autostart: false, () => check_survives_faults(Sample.open_event.arguments))
+  with_no_meet(() => check_survives_faults(Sample.open_event.arguments))
 }
 
 test "two commands at once act as if one ran after the other" (first: Sample, second: Sample)
@@ -1228,7 +1248,7 @@ test "a meet can be started while another command uses it" with scenarios {
     (Sample.open_event, Sample.show),
     (Sample.show, Sample.open_event),
   )
-  scenarios.run(main, autostart: false, () => {
+  with_no_meet(() => {
     check_concurrent(first.arguments, second.arguments, reads: ["meet show"])
   })
 }
