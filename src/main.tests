@@ -75,6 +75,13 @@ fn write_meet(files: MeetFiles) {
   write_file("meet/head.json", files.head)
 }
 
+// The commands have to leave both of the meet's files byte for byte as they were.
+fn expect_no_change(commands: fn()) {
+  before = read_meet()
+  commands()
+  expect read_meet() == before
+}
+
 // Saves an 8 from J1 without going through the command, so that the name isn't checked or matched.
 fn add_first_mark_to_files(competitor: Str) {
   line = `{"change":{"record":[{"event":"3m","competitor":"NAME","judge":"J1"},8.00]},`
@@ -133,16 +140,16 @@ test "a name matches whatever its case and the spaces around it" with scenarios 
 
 test "a refusal says why, and changes nothing" with scenarios {
   with_meet(() => {
-    before = scores("show")
-    expect scores("record 3m Ann J1 8")
-      == refusal("J1 already gave Ann 7.00 in 3m; `correct` changes it")
-    expect scores("correct 3m Ann J4 8") == refusal("J4 hasn't marked Ann in 3m")
-    expect scores("record 1m Ann J1 8") == refusal("there's no event called 1m; `trim` opens one")
-    expect scores("show 1m") == refusal("there's no event called 1m; `trim` opens one")
-    expect run_command("meat record 3m Ann J1 8")
-      == refusal("there's no meet in meat; `trim` starts one")
-    expect run_command("meat show") == refusal("there's no meet in meat; `trim` starts one")
-    expect scores("show") == before
+    expect_no_change(() => {
+      expect scores("record 3m Ann J1 8")
+        == refusal("J1 already gave Ann 7.00 in 3m; `correct` changes it")
+      expect scores("correct 3m Ann J4 8") == refusal("J4 hasn't marked Ann in 3m")
+      expect scores("record 1m Ann J1 8") == refusal("there's no event called 1m; `trim` opens one")
+      expect scores("show 1m") == refusal("there's no event called 1m; `trim` opens one")
+      expect run_command("meat record 3m Ann J1 8")
+        == refusal("there's no meet in meat; `trim` starts one")
+      expect run_command("meat show") == refusal("there's no meet in meat; `trim` starts one")
+    })
   })
 }
 
@@ -162,13 +169,13 @@ test "a mark runs from 0 to 10, and the message for any other gives the limit" w
   command = each("record 3m Bo J1", "correct 3m Ann J1")
   (accepted, shown) = each(("0", "0.00"), ("9.99", "9.99"), ("10", "10.00"))
   with_meet(() => {
-    log = read_file("meet/changes.jsonl")
-    for mark in ["10.01", "10.001", "75", "1e3", "92233720368547758.08", "-0.01"] {
-      result = scores("{command} {mark}")
-      expect result.exit_code == 2 and result.stderr.contains("from 0 to 10")
-    }
+    expect_no_change(() => {
+      for mark in ["10.01", "10.001", "75", "1e3", "92233720368547758.08", "-0.01"] {
+        result = scores("{command} {mark}")
+        expect result.exit_code == 2 and result.stderr.contains("from 0 to 10")
+      }
+    })
 
-    expect read_file("meet/changes.jsonl") == log
     expect scores("{command} {accepted}").stdout.contains("J1={shown}")
   })
 }
@@ -228,12 +235,13 @@ test "a panel refuses other judges, and can't leave out one who has a mark" with
         + "3m (drops 1 lowest, 1 highest; panel j3, J1, J2)\n"
         + "Ann  7.00  (J2=6.00)  J1=7.00  (J3=9.50)\n"
 
-    log = read_file("meet/changes.jsonl")
-    expect scores("record 3m Bo J11 8")
-      == refusal("J11 isn't on the panel for 3m, which is j3, J1, J2")
-    expect scores("panel 1m J1") == refusal("there's no event called 1m; `trim` opens one")
-    expect run_command("meat panel 3m J1") == refusal("there's no meet in meat; `trim` starts one")
-    expect read_file("meet/changes.jsonl") == log
+    expect_no_change(() => {
+      expect scores("record 3m Bo J11 8")
+        == refusal("J11 isn't on the panel for 3m, which is j3, J1, J2")
+      expect scores("panel 1m J1") == refusal("there's no event called 1m; `trim` opens one")
+      expect run_command("meat panel 3m J1")
+        == refusal("there's no meet in meat; `trim` starts one")
+    })
   })
 }
 
@@ -268,13 +276,12 @@ test "a meet from an earlier version gets a panel, and its rows show the marks t
 
 test "a panel with no judge, a bad name or two that match is a usage error" with scenarios {
   with_meet(() => {
-    log = read_file("meet/changes.jsonl")
-    expect scores("panel 3m").exit_code == 2
-    for more in ["' '", "'\u{200b}'", "'J4\u{1b}'", "J1", "' j1'", "'Jo Li' 'Jo  Li'"] {
-      expect scores("panel 3m J1 J2 J3 {more}").exit_code == 2
-    }
-
-    expect read_file("meet/changes.jsonl") == log
+    expect_no_change(() => {
+      expect scores("panel 3m").exit_code == 2
+      for more in ["' '", "'\u{200b}'", "'J4\u{1b}'", "J1", "' j1'", "'Jo Li' 'Jo  Li'"] {
+        expect scores("panel 3m J1 J2 J3 {more}").exit_code == 2
+      }
+    })
   })
 }
 
@@ -300,17 +307,17 @@ test "a dive's round has to be one of its event's, and be named if there are sev
   with_meet(() => {
     expect scores("{command} --round 2") == refusal("3m has only 1 round")
     expect scores("rounds 3m 2").exit_code == 0
-    log = read_file("meet/changes.jsonl")
-    expect scores(command) == refusal("3m has 2 rounds; `--round` says which one")
-    for round in ["3", "21", "9".repeat(50)] {
-      expect scores("{command} --round {round}") == refusal("3m has only 2 rounds")
-    }
+    expect_no_change(() => {
+      expect scores(command) == refusal("3m has 2 rounds; `--round` says which one")
+      for round in ["3", "21", "9".repeat(50)] {
+        expect scores("{command} --round {round}") == refusal("3m has only 2 rounds")
+      }
 
-    for round in ["0", "-1", "1.5", "1e0", "two", "''", "-" + "9".repeat(50)] {
-      expect scores("{command} --round {round}").exit_code == 2
-    }
+      for round in ["0", "-1", "1.5", "1e0", "two", "''", "-" + "9".repeat(50)] {
+        expect scores("{command} --round {round}").exit_code == 2
+      }
+    })
 
-    expect read_file("meet/changes.jsonl") == log
     expect scores("{command} --round 1").stdout.starts_with("saved\n" + round_heading(1, 2))
   })
 }
@@ -357,16 +364,18 @@ test "an event's rows have a cell for the difficulty just while any of its dives
 
 test "a difficulty runs from 1 to 9.9, and needs a meet and an event" with scenarios {
   with_meet(() => {
-    log = read_file("meet/changes.jsonl")
-    for typed in ["0", "0.9", "10", "9.91", "2.45", "-2", "2,4", "None", "''", "9".repeat(50)] {
-      result = scores("difficulty 3m Ann {typed}")
-      expect result.exit_code == 2 and result.stderr.contains("from 1 to 9.9")
-    }
+    expect_no_change(() => {
+      for typed in ["0", "0.9", "10", "9.91", "2.45", "-2", "2,4", "None", "''", "9".repeat(50)] {
+        result = scores("difficulty 3m Ann {typed}")
+        expect result.exit_code == 2 and result.stderr.contains("from 1 to 9.9")
+      }
 
-    expect scores("difficulty 1m Ann 2") == refusal("there's no event called 1m; `trim` opens one")
-    expect run_command("meat difficulty 3m Ann 2")
-      == refusal("there's no meet in meat; `trim` starts one")
-    expect read_file("meet/changes.jsonl") == log
+      expect scores("difficulty 1m Ann 2")
+        == refusal("there's no event called 1m; `trim` opens one")
+      expect run_command("meat difficulty 3m Ann 2")
+        == refusal("there's no meet in meat; `trim` starts one")
+    })
+
     for (typed, cell) in [("1", "1.0: 21.00"), ("9.9", "9.9: 207.90"), ("2.40", "2.4: 50.40")] {
       expect scores("difficulty 3m Ann {typed}").stdout.contains("  DD {cell}  ")
     }
@@ -497,13 +506,13 @@ test "standings need a meet and an event, line up two-digit places, and change n
       }
     }
 
-    log = read_file("meet/changes.jsonl")
-    tied: List<Text> = ["Z  ", "b  ", "c1 ", "c10", "c2 ", "c3 ", "c4 ", "c5 ", "é  "]
-    expect scores("standings 3m").stdout
-      == "3m standings\n"
-        + tied.map(name => " 1  {name}  120.00  120.00\n").join("")
-        + "10  Ann    0.00       ?\n"
-    expect read_file("meet/changes.jsonl") == log
+    expect_no_change(() => {
+      tied: List<Text> = ["Z  ", "b  ", "c1 ", "c10", "c2 ", "c3 ", "c4 ", "c5 ", "é  "]
+      expect scores("standings 3m").stdout
+        == "3m standings\n"
+          + tied.map(name => " 1  {name}  120.00  120.00\n").join("")
+          + "10  Ann    0.00       ?\n"
+    })
   })
 }
 
@@ -608,16 +617,15 @@ test "a meet from an earlier version has its split competitors joined" with scen
 test "a rename needs a meet, an event, a listed dive and a good name, and takes no round"
     with scenarios {
   with_meet(() => {
-    log = read_file("meet/changes.jsonl")
-    expect run_command("meat rename 3m Ann Bo")
-      == refusal("there's no meet in meat; `trim` starts one")
-    expect scores("rename 1m Ann Bo") == refusal("there's no event called 1m; `trim` opens one")
-    expect scores("rename 3m Bo Ann") == refusal("Bo has no dive in 3m")
-    for rest in ["", "''", "'\u{200b}'", "'Bo\u{1b}'", "Bo --round 1"] {
-      expect scores("rename 3m Ann {rest}").exit_code == 2
-    }
-
-    expect read_file("meet/changes.jsonl") == log
+    expect_no_change(() => {
+      expect run_command("meat rename 3m Ann Bo")
+        == refusal("there's no meet in meat; `trim` starts one")
+      expect scores("rename 1m Ann Bo") == refusal("there's no event called 1m; `trim` opens one")
+      expect scores("rename 3m Bo Ann") == refusal("Bo has no dive in 3m")
+      for rest in ["", "''", "'\u{200b}'", "'Bo\u{1b}'", "Bo --round 1"] {
+        expect scores("rename 3m Ann {rest}").exit_code == 2
+      }
+    })
   })
 }
 
@@ -626,11 +634,11 @@ test "a judge's two different marks in one round stop the rename in every round"
   with_meet(() => {
     split_ann()
     expect scores("correct 3m Anne J1 6 --round 2").exit_code == 0
-    log = read_file("meet/changes.jsonl")
-    expect scores("rename 3m Anne Ann") == refusal(
-      "j1 gave Anne 6.00 and Ann 5.00 in round 2 of 3m; `correct` or `withdraw` one of them first"
-    )
-    expect read_file("meet/changes.jsonl") == log
+    expect_no_change(() => {
+      expect scores("rename 3m Anne Ann") == refusal(
+        "j1 gave Anne 6.00 and Ann 5.00 in round 2 of 3m; `correct` or `withdraw` one of them first"
+      )
+    })
 
     expect scores("{remedy} --round 2").exit_code == 0
     expect scores("rename 3m Anne Ann").stdout
@@ -653,18 +661,17 @@ test "a rename mends a name that only an earlier version could save" with scenar
 test "a name that shows as nothing is a usage error" with scenarios {
   name = each("\u{200b}", " \u{feff}\u{a0}\u{2060}", "\u{ad}", "\u{3164}", "\u{2800}", "\u{301}")
   with_meet(() => {
-    log = read_file("meet/changes.jsonl")
-    for command in [
-      "trim '{name}' --lowest 0 --highest 0",
-      "record 3m '{name}' J1 7",
-      "record 3m Ann '{name}' 7",
-      "difficulty 3m '{name}' 2",
-    ] {
-      result = scores(command)
-      expect result.exit_code == 2 and result.stderr.contains("can't be blank")
-    }
-
-    expect read_file("meet/changes.jsonl") == log
+    expect_no_change(() => {
+      for command in [
+        "trim '{name}' --lowest 0 --highest 0",
+        "record 3m '{name}' J1 7",
+        "record 3m Ann '{name}' 7",
+        "difficulty 3m '{name}' 2",
+      ] {
+        result = scores(command)
+        expect result.exit_code == 2 and result.stderr.contains("can't be blank")
+      }
+    })
   })
 }
 
@@ -908,13 +915,13 @@ test "an old head is reported by every command, and no later mark is erased" wit
     (files, shown) = (read_meet(), scores("show"))
 
     write_meet(MeetFiles { ..files, head: old_head })
-    expect run_command(sample.arguments) == CommandResult {
-      exit_code: 3,
-      stderr: "scores: meet is damaged: "
-        + "head.json is older than changes.jsonl, and leaves out saved changes\n",
-    }
-
-    expect read_meet() == MeetFiles { ..files, head: old_head }
+    expect_no_change(() => {
+      expect run_command(sample.arguments) == CommandResult {
+        exit_code: 3,
+        stderr: "scores: meet is damaged: "
+          + "head.json is older than changes.jsonl, and leaves out saved changes\n",
+      }
+    })
 
     write_meet(files)
     expect scores("show") == shown
@@ -936,9 +943,9 @@ const one_change_old = MeetFiles {
 
 test "a refusal under a head that's one change old doesn't erase that change" with scenarios {
   with_saved_meet(one_change_old, () => {
-    before = read_meet()
-    expect scores("withdraw 3m Cy J1") == refusal("J1 hasn't marked Cy in 3m")
-    expect read_meet() == before
+    expect_no_change(() => {
+      expect scores("withdraw 3m Cy J1") == refusal("J1 hasn't marked Cy in 3m")
+    })
   })
 }
 
