@@ -1,26 +1,22 @@
 // These tests run the real main on a simulated machine.
 import crc
-import tasks
-import server/scenarios {
-  CommandResult, check_all_or_nothing, check_concurrent, power_loss, read_file, run_command,
-  start_command, write_file,
-}
+import server/scenarios { CommandResult, read_file, run_command, write_file }
 import ./model { Complaint, Judge, Model, Row, Spelling, Spellings, Step }
 
-fn scores(arguments: Str) -> CommandResult { run_command("meet {arguments}") }
+pub fn scores(arguments: Str) -> CommandResult { run_command("meet {arguments}") }
 
-fn printed(lines: [Text]) -> CommandResult { CommandResult { stdout: as_text(lines) } }
+pub fn printed(lines: [Text]) -> CommandResult { CommandResult { stdout: as_text(lines) } }
 
-fn refusal(message: Str) -> CommandResult {
+pub fn refusal(message: Str) -> CommandResult {
   CommandResult { exit_code: 1, stderr: "scores: {message}\n" }
 }
 
-fn as_text(lines: [Text]) -> Text { lines.join("\n") + "\n" }
+pub fn as_text(lines: [Text]) -> Text { lines.join("\n") + "\n" }
 
-fn with_no_meet(scene: fn()) { scenarios.run(main, autostart: false, scene) }
+pub fn with_no_meet(scene: fn()) { scenarios.run(main, autostart: false, scene) }
 
 // Runs a test's commands on a meet in which Ann has three marks.
-fn with_meet(scene: fn()) {
+pub fn with_meet(scene: fn()) {
   with_no_meet(() => {
     expect scores("trim 3m --lowest 1 --highest 1") == CommandResult { stdout: "saved\n" + heading }
     for mark in ["J1 7", "J2 6", "J3 9.5"] { expect scores("record 3m Ann {mark}").exit_code == 0 }
@@ -28,14 +24,14 @@ fn with_meet(scene: fn()) {
   })
 }
 
-const heading = "3m (drops 1 lowest, 1 highest)\n"
+pub const heading = "3m (drops 1 lowest, 1 highest)\n"
 
-fn round_heading(round: Int, count: Int) -> Text {
+pub fn round_heading(round: Int, count: Int) -> Text {
   "3m, round {round} of {count} (drops 1 lowest, 1 highest)\n"
 }
 
 // Gives Ann and Anne a row each in round 1, and a mark each from J1 in round 2.
-fn split_ann() {
+pub fn split_ann() {
   for command in [
     "rounds 3m 2",
     "record 3m Anne J4 8 --round 1",
@@ -48,10 +44,10 @@ fn split_ann() {
 }
 
 // What a meet's folder holds.
-data MeetFiles { log: Text, head: Text }
+pub data MeetFiles { log: Text, head: Text }
 
 // Runs a test's commands on a meet that was saved before it began.
-fn with_saved_meet(files: MeetFiles, scene: fn()) {
+pub fn with_saved_meet(files: MeetFiles, scene: fn()) {
   with_no_meet(() => {
     write_meet(files)
     scene()
@@ -59,34 +55,50 @@ fn with_saved_meet(files: MeetFiles, scene: fn()) {
 }
 
 // Returns the log with a head that covers all of it.
-fn committed(log: Str) -> MeetFiles {
+pub fn committed(log: Str) -> MeetFiles {
   MeetFiles { log, head: "\{\"size\":{log.size},\"crc32\":{crc.crc32(0, log)}}" }
 }
 
-fn read_meet() -> MeetFiles {
+pub fn read_meet() -> MeetFiles {
   MeetFiles {
     log: read_file("meet/changes.jsonl") else panic("the meet has a log"),
     head: read_file("meet/head.json") else panic("the meet has a head"),
   }
 }
 
-fn write_meet(files: MeetFiles) {
+pub fn write_meet(files: MeetFiles) {
   write_file("meet/changes.jsonl", files.log)
   write_file("meet/head.json", files.head)
 }
 
 // The commands have to leave both of the meet's files byte for byte as they were.
-fn expect_no_change(commands: fn()) {
+pub fn expect_no_change(commands: fn()) {
   before = read_meet()
   commands()
   expect read_meet() == before
 }
 
 // Saves an 8 from J1 without going through the command, so that the name isn't checked or matched.
-fn add_first_mark_to_files(competitor: Str) {
+pub fn add_first_mark_to_files(competitor: Str) {
   line = `{"change":{"record":[{"event":"3m","competitor":"NAME","judge":"J1"},8.00]},`
     + `"averages":[{"competitor":"NAME","average":null}]}`
   write_meet(committed(read_meet().log + line.replace("NAME", competitor) + "\n"))
+}
+
+// Each kind of command, as it would be run in `with_meet`.
+pub table Sample | arguments: Str {
+  open_event     | "meet trim 1m --lowest 0 --highest 0"
+  retrim         | "meet trim 3m --lowest 0 --highest 1"
+  record         | "meet record 3m Ann J4 8"
+  rival          | "meet record 3m Ann J4 3"
+  correct        | "meet correct 3m Ann J1 5"
+  withdraw       | "meet withdraw 3m Ann J1"
+  panel          | "meet panel 3m J1 J2 J3"
+  rounds         | "meet rounds 3m 2"
+  difficulty     | "meet difficulty 3m Ann 2.4"
+  rename         | "meet rename 3m Ann Anne"
+  show           | "meet show"
+  standings      | "meet standings 3m"
 }
 
 test "a correction lets a dropped mark count again" with scenarios {
@@ -896,68 +908,6 @@ test "withdrawing one of two matching marks again doesn't remove the other" with
   })
 }
 
-test "a mark that was altered on the disk is reported and not shown" with scenarios {
-  with_meet(() => {
-    files = read_meet()
-    write_meet(MeetFiles { ..files, log: files.log.replace("9.50", "9.00") })
-    expect scores("show") == CommandResult {
-      exit_code: 3,
-      stderr: "scores: meet is damaged: changes.jsonl doesn't match the checksum in head.json\n",
-    }
-  })
-}
-
-test "an old head is reported by every command, and no later mark is erased" with scenarios {
-  (later_marks, sample) = (each(2, 3), each(Sample.all))
-  with_meet(() => {
-    old_head = read_meet().head
-    for judge in 0..later_marks { expect scores("record 3m Bo K{judge} 8").exit_code == 0 }
-    (files, shown) = (read_meet(), scores("show"))
-
-    write_meet(MeetFiles { ..files, head: old_head })
-    expect_no_change(() => {
-      expect run_command(sample.arguments) == CommandResult {
-        exit_code: 3,
-        stderr: "scores: meet is damaged: "
-          + "head.json is older than changes.jsonl, and leaves out saved changes\n",
-      }
-    })
-
-    write_meet(files)
-    expect scores("show") == shown
-  })
-}
-
-const two_mark_log: List<Text> = [
-  `{"change":{"trim":["3m",{"lowest":0,"highest":0}]},"averages":[]}`,
-  `{"change":{"record":[{"event":"3m","competitor":"Ann","judge":"J1"},7.00]},`
-    + `"averages":[{"competitor":"Ann","average":7.00}]}`,
-  `{"change":{"record":[{"event":"3m","competitor":"Bo","judge":"J1"},8.00]},`
-    + `"averages":[{"competitor":"Bo","average":8.00}]}`,
-]
-
-const one_change_old = MeetFiles {
-  log: as_text(two_mark_log),
-  head: `{"size":191,"crc32":1718866055}` + "\n",
-}
-
-test "a refusal under a head that's one change old doesn't erase that change" with scenarios {
-  with_saved_meet(one_change_old, () => {
-    expect_no_change(() => {
-      expect scores("withdraw 3m Cy J1") == refusal("J1 hasn't marked Cy in 3m")
-    })
-  })
-}
-
-test "a change stays saved if nobody reads the answer" with scenarios {
-  with_meet(() => {
-    process = start_command("meet record 3m Bo J1 8")
-    process.close_output()
-    expect process.wait_for_exit(1m) == 4
-    expect scores("show").stdout.contains("J1=8.00")
-  })
-}
-
 // Keeps the lines, but not the spaces that line up their columns.
 fn unaligned(result: CommandResult) -> CommandResult {
   lines = result.stdout.split('\n').map(line => line.words().list().join(" "))
@@ -1132,147 +1082,4 @@ fn spelled(steps: [Step], spelling: Spelling) -> List<(Step, Spellings)> {
       Spellings { event: spelling, competitor: spelling, judge: spelling, new_name: spelling },
     )
   )
-}
-
-// Each kind of command, as it would be run in `with_meet`.
-table Sample | arguments: Str {
-  open_event | "meet trim 1m --lowest 0 --highest 0"
-  retrim     | "meet trim 3m --lowest 0 --highest 1"
-  record     | "meet record 3m Ann J4 8"
-  rival      | "meet record 3m Ann J4 3"
-  correct    | "meet correct 3m Ann J1 5"
-  withdraw   | "meet withdraw 3m Ann J1"
-  panel      | "meet panel 3m J1 J2 J3"
-  rounds     | "meet rounds 3m 2"
-  difficulty | "meet difficulty 3m Ann 2.4"
-  rename     | "meet rename 3m Ann Anne"
-  show       | "meet show"
-  standings  | "meet standings 3m"
-}
-
-// A command that's run again after it was committed adds a second line, with no further effect.
-const history: List<Text> = ["meet/changes.jsonl", "meet/head.json"]
-
-// This tries a kill, a power cut and a failing disk at each file operation, and during recovery.
-fn check_survives_faults(arguments: Str) {
-  check_all_or_nothing(arguments, reads: ["meet show", "meet standings 3m"], ignored_files: history)
-}
-
-test "whatever fails, a change and its averages are saved together or not at all" with scenarios {
-  set_time_limit(120s)
-  sample =
-    each(Sample.retrim, Sample.record, Sample.correct, Sample.withdraw, Sample.panel, Sample.rounds)
-  with_meet(() => check_survives_faults(sample.arguments))
-}
-
-test "whatever fails, a change to a dive in a later round is saved whole or not at all"
-    with scenarios {
-  set_time_limit(120s)
-  command = each("difficulty 3m Ann 2.4", "difficulty 3m Ann none", "record 3m Ann J3 8")
-  with_meet(() => {
-    expect scores("rounds 3m 2").exit_code == 0
-    for earlier in ["difficulty 3m Ann 2", "record 3m Ann J1 7", "record 3m Ann J2 6"] {
-      expect scores("{earlier} --round 2").exit_code == 0
-    }
-
-    check_survives_faults("meet {command} --round 2")
-  })
-}
-
-test "whatever fails, a rename is saved in every round or in none" with scenarios {
-  set_time_limit(120s)
-  name = each("Ann", "ANNE", "Bo")
-  with_meet(() => {
-    split_ann()
-    check_survives_faults("meet rename 3m Anne {name}")
-  })
-}
-
-test "whatever fails while an earlier crash is cleaned up, nothing is lost" with scenarios {
-  set_time_limit(120s)
-  torn = `{"change":{"rec`
-  leftover = each(torn + "", torn + "x".repeat(500) + "\n")
-  with_meet(() => {
-    files = read_meet()
-    write_meet(MeetFiles { ..files, log: files.log + leftover })
-    check_survives_faults(Sample.correct.arguments)
-  })
-}
-
-test "whatever fails, a new meet can be started" with scenarios {
-  with_no_meet(() => check_survives_faults(Sample.open_event.arguments))
-}
-
-test "two commands at once act as if one ran after the other" (first: Sample, second: Sample)
-    with scenarios {
-  with_meet(() => check_concurrent(first.arguments, second.arguments, reads: ["meet show"]))
-}
-
-test "a panel and a mark that it leaves out take turns" with scenarios {
-  (first, second) = each((Sample.panel, Sample.record), (Sample.record, Sample.panel))
-  with_meet(() => check_concurrent(first.arguments, second.arguments, reads: ["meet show"]))
-}
-
-test "a panel and a mark that it leaves out are never both saved, whatever fails" with scenarios {
-  set_time_limit(120s)
-  with_meet(() => {
-    rivals = [Sample.panel, Sample.record]
-    results = simulate(() => tasks.map_index(2, at => run_command(rivals[at].arguments)))
-    power_loss()
-
-    shown = scores("show")
-    (has_panel, has_mark) = (shown.stdout.contains("panel"), shown.stdout.contains("J4"))
-    expect shown.exit_code == 0 and not (has_panel and has_mark)
-    expect has_panel or not results[0].stdout.starts_with("saved")
-    expect has_mark or not results[1].stdout.starts_with("saved")
-  })
-}
-
-test "a change to the rounds and a dive that it would refuse take turns" with scenarios {
-  (count, first, second) = each(
-    (1, "rounds 3m 2", "record 3m Ann J4 8"),
-    (2, "rounds 3m 1", "record 3m Ann J4 8 --round 2"),
-    (2, "rounds 3m 1", "difficulty 3m Bo 2 --round 2"),
-  )
-  with_meet(() => {
-    expect scores("rounds 3m {count}").exit_code == 0
-    check_concurrent("meet {first}", "meet {second}", reads: ["meet show"])
-  })
-}
-
-test "a rename and a change to either of its names take turns" with scenarios {
-  rival =
-    each("record 3m Ann J4 3 --round 1", "record 3m Anne J2 3 --round 2", "rename 3m Ann Anne")
-  with_meet(() => {
-    split_ann()
-    check_concurrent("meet rename 3m Anne Ann", "meet {rival}", reads: ["meet show"])
-  })
-}
-
-test "a meet can be started while another command uses it" with scenarios {
-  (first, second) = each(
-    (Sample.open_event, Sample.retrim),
-    (Sample.open_event, Sample.show),
-    (Sample.show, Sample.open_event),
-  )
-  with_no_meet(() => {
-    check_concurrent(first.arguments, second.arguments, reads: ["meet show"])
-  })
-}
-
-test "several scorekeepers lose no acknowledged mark, whatever fails" with scenarios {
-  set_time_limit(120s)
-  with_meet(() => {
-    results = simulate(() => tasks.map_index(3, judge => scores("record 3m Bo K{judge} {judge}")))
-
-    // This change builds on whatever the failure left behind.
-    expect scores("correct 3m Ann J1 5").exit_code == 0
-    power_loss()
-
-    shown = scores("show").stdout
-    expect shown.contains("J1=5.00")
-    for judge, result in results {
-      if result.stdout.starts_with("saved") { expect shown.contains("K{judge}={judge}.00") }
-    }
-  })
 }
