@@ -2,7 +2,8 @@
 // is as that version wrote it, so don't bring them up to date.
 import server/scenarios { CommandResult }
 import ../main {
-  add_first_mark_to_files, as_text, committed, heading, refusal, scores, with_meet, with_saved_meet,
+  MeetFiles, add_first_mark_to_files, as_text, committed, expect_no_change, heading, printed,
+  refusal, scores, with_meet, with_saved_meet,
 }
 
 test "a mark that an earlier version saved under an invisible name can be withdrawn"
@@ -158,5 +159,45 @@ test "two names on a saved panel are still two judges, and the points wait for b
 
     expect scores(second_mark).stdout
       == "saved\n{twin_heading}Ann  8.50  DD 2.0: 51.00  YILMAZ=8.00  Yılmaz=9.00\n"
+  })
+}
+
+test "a saved panel's second spelling is awaited, though the first has marked" with scenarios {
+  files = MeetFiles {
+    log: as_text(twin_judges_log[..3]),
+    head: `{"size":259,"crc32":3530365367}` + "\n",
+  }
+
+  with_saved_meet(files, () => {
+    expect scores("difficulty 3m Ann 2")
+      == printed(["saved", twin_heading.trim(), "Ann  9.00  DD 2.0: ?  Yılmaz=9.00  YILMAZ=?"])
+  })
+}
+
+// That version gave İpek and ipek a row each, and ipek's mark was then withdrawn.
+const twin_competitors_log: List<Text> = [
+  `{"change":{"trim":["3m",{"lowest":0,"highest":0}]},"averages":[]}`,
+  `{"change":{"record":[{"event":"3m","competitor":"İpek","judge":"J1"},7.00]},`
+    + `"averages":[{"competitor":"İpek","average":7.00}]}`,
+  `{"change":{"record":[{"event":"3m","competitor":"ipek","judge":"J1"},8.00]},`
+    + `"averages":[{"competitor":"ipek","average":8.00}]}`,
+  `{"change":{"withdraw":{"event":"3m","competitor":"ipek","judge":"J1"}},`
+    + `"averages":[{"competitor":"ipek","average":null}]}`,
+]
+
+const twin_competitors_meet = MeetFiles {
+  log: as_text(twin_competitors_log),
+  head: `{"size":444,"crc32":3873882441}` + "\n",
+}
+
+test "an earlier version's withdrawal, run again, doesn't take a mark whose name now matches"
+    with scenarios {
+  with_saved_meet(twin_competitors_meet, () => {
+    expect_no_change(() => {
+      expect scores("withdraw 3m ipek J1") == refusal(
+        "a mark with matching names has already been withdrawn; "
+          + "to withdraw J1's for İpek in 3m too, copy its names from `show`"
+      )
+    })
   })
 }
