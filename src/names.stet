@@ -280,27 +280,6 @@ pub fn are_distinct(names: [Text]) -> Bool {
   Set.of(names.map(name => key(name))).size == names.size
 }
 
-// Whether these remove two different marks, or difficulties, whose names match, or are renames of
-// two different competitors that one command could ask for. Only names from an earlier version
-// could have both at once.
-pub fn remove_twins(a: Change, b: Change) -> Bool {
-  a != b and match (a, b) {
-    (:withdraw(first), :withdraw(second)) =>
-      dives_match(first.dive(), second.dive()) and key(first.judge) == key(second.judge)
-    (:difficulty(first, none), :difficulty(second, none)) => dives_match(first, second)
-    (:rename(event, from, to), :rename(other_event, other_from, other_to)) => event == other_event
-      and from != to
-      and from != other_from
-      and matches(from, other_from)
-      and matches(to, other_to)
-    else => false
-  }
-}
-
-fn dives_match(a: Dive, b: Dive) -> Bool {
-  a.event == b.event and a.round == b.round and key(a.competitor) == key(b.competitor)
-}
-
 const dot_above: Char = '\u{307}'
 const tonos: Char = '\u{301}'
 const diaeresis: Char = '\u{308}'

@@ -113,7 +113,7 @@ pub fn commit(folder: Path, requested: Change, is_round_assumed: Bool = false) -
   var meet = replay(lines)
   change = names.respell(meet, requested)
   if is_round_assumed and change.dive() is some(dive) { check_one_round(meet, dive.event) }
-  if change != requested { check_no_twin_removed(lines, requested, change) }
+  check_twin_is_spared(lines, requested, change)
 
   spec earlier = meet
   new_line = apply_and_encode(edit meet, change)

@@ -4,56 +4,132 @@ part of store
 
 import unicode
 
-fn check_no_twin_removed(lines: [u8], requested: Change, change: Change) {
-  match change {
-    :withdraw(slot) if has_outlived_twin(lines, change, slot.competitor) =>
-      fail Refusal.twin_withdrawn(slot)
-    :difficulty(dive, none) if has_outlived_twin(lines, change, dive.competitor) =>
-      fail Refusal.twin_cleared(dive)
-    :rename(event, from, to) if from != to => {
-      is_exact = requested is :rename(_, typed, _) and unicode.trim(typed) == from
-      if not is_exact and has_outlived_twin(lines, change, from) {
-        fail Refusal.twin_renamed(event, from)
+// What a change takes away from a competitor.
+data Removal { event: Text, competitor: Text, target: Target }
+
+type Target =
+  | mark(round: RoundNumber, judge: Text)
+  | difficulty(round: RoundNumber)
+  | name(replacement: Text)
+
+// Once a twin has gone, the command that removed it is respelled to mean the other one. So this
+// refuses a change that could be such a command, run again after a crash.
+fn check_twin_is_spared(lines: [u8], requested: Change, respelled: Change) {
+  if is_named_exactly(requested, respelled) { return }
+  removal = removal_in(respelled) else return
+  if has_outlived_twin(lines, removal) { fail removal.refusal() }
+}
+
+// An exact spelling always means its own twin, so it can't be the command that removed the other.
+// That's how the second one is reached, and it spares most changes another pass over the log.
+fn is_named_exactly(requested: Change, respelled: Change) -> Bool {
+  if respelled == requested { return true }
+
+  // Only a rename's old name chooses between twins.
+  (requested, respelled) is (:rename(_, typed, _), :rename(_, from, _))
+    and unicode.trim(typed) == from
+}
+
+// Whether what this would remove was already there when its twin was removed.
+fn has_outlived_twin(lines: [u8], removal: Removal) -> Bool {
+  // A mark may have come from another name, so the dives of everyone in a rename are followed too.
+  watched = Set.of(names_in_renames(lines) + [copy removal.competitor])
+  var survivors = Set<Text>()  // the competitors for whom the answer is yes, so far
+  latest = replay_dives_of(watched, lines, (meet, change) => {
+    survivors.retain(name => removal.aimed_at(name).has_target(meet))
+    if removal_in(change) is some(earlier) {
+      for name in watched {
+        if earlier.leaves_twin(removal.aimed_at(name), meet) { survivors.add(name) }
       }
     }
-    else => {}
+
+    if change is :rename(event, from, to)
+        and survivors.has(from)
+        and removal.moves_with_rename_in(event) {
+      survivors.add(to)
+    }
+  })
+
+  survivors.has(removal.competitor) and removal.has_target(latest)
+}
+
+fn removal_in(change: Change) -> Removal? {
+  match change {
+    :withdraw(Slot { event, competitor, judge, round }) => Removal {
+      event,
+      competitor,
+      target: :mark(round, judge),
+    }
+    :difficulty(Dive { event, competitor, round }, none) => Removal {
+      event,
+      competitor,
+      target: :difficulty(round),
+    }
+    :rename(event, from, to) if from != to => Removal { event, competitor: from, target: :name(to) }
+    else => none
   }
 }
 
-// Whether this removes a competitor's mark, difficulty or name that was already there when its twin
-// was removed. That command's names now match this one, which it would take too if it were run
-// again after a crash.
-fn has_outlived_twin(lines: [u8], removal: Change, competitor: Str) -> Bool {
-  // A mark may have come from another name, so the dives of everyone in a rename are followed too.
-  watched = Set.of(names_in_renames(lines) + [copy competitor])
+fn Removal.aimed_at(self, competitor: Str) -> Removal { Removal { ..self, competitor } }
+
+fn Removal.has_target(self, meet: Meet) -> Bool {
+  event = meet.events.get(@event) else return false
+  match @target {
+    :mark(round, judge) => event.sheets.get((round, @competitor))?.score_from(judge) is not none
+    :difficulty(round) => event.sheets.get((round, @competitor))?.difficulty is not none
+    :name(_) => event.lists(@competitor)
+  }
+}
+
+// Whether the command for this removal could also mean the other one, whose target is in the meet.
+fn Removal.leaves_twin(self, other: Removal, meet: Meet) -> Bool {
+  self != other and @matches(other) and other.has_target(meet)
+}
+
+fn Removal.matches(self, other: Removal) -> Bool {
+  @event == other.event and match (@target, other.target) {
+    (:mark(round, judge), :mark(other_round, other_judge)) => round == other_round
+      and names.matches(@competitor, other.competitor)
+      and names.matches(judge, other_judge)
+    (:difficulty(round), :difficulty(other_round)) =>
+      round == other_round and names.matches(@competitor, other.competitor)
+
+    // Two renames of one competitor take away the same name, however the new one is spelled.
+    (:name(replacement), :name(other_replacement)) => @competitor != other.competitor
+      and names.matches(@competitor, other.competitor)
+      and names.matches(replacement, other_replacement)
+    else => false
+  }
+}
+
+// A rename takes a competitor's marks and difficulties along, but not their name.
+fn Removal.moves_with_rename_in(self, event: Str) -> Bool {
+  @event == event and @target is :mark(_, _) | :difficulty(_)
+}
+
+fn Removal.refusal(self) -> Refusal {
+  Removal { event, competitor, target } = self
+  match target {
+    :mark(round, judge) => :twin_withdrawn(Slot { event, competitor, judge, round })
+    :difficulty(round) => :twin_cleared(Dive { event, competitor, round })
+    :name(_) => :twin_renamed(event, competitor)
+  }
+}
+
+// Rebuilds the meet with just these competitors' dives, which is much quicker than with all of
+// them. They have to include everyone in a rename. `visit` gets every change, and the meet before
+// it.
+fn replay_dives_of(competitors: Set<Text>, lines: [u8], visit: fn(Meet, Change)) -> Meet {
   var meet = Meet()
-  var survivors = Set<Text>()  // the competitors for whom the answer is yes, so far
   for line in lines.split('\n') {
     if line.is_empty() { continue }
     Entry { change, matching, .. } = entry_in(line)
-    if change is :withdraw(_) | :difficulty(_, none) | :rename(_, _, _) {
-      for name in watched {
-        twin = aimed_at(name, removal)
-        if names.remove_twins(change, twin) and has_target(meet, twin) { survivors.add(name) }
-      }
-    }
-
-    // A mark or a difficulty goes with its dive.
-    if change is :rename(event, from, to)
-        and removal.dive()?.event == event
-        and survivors.has(from) {
-      survivors.add(to)
-    }
-
-    is_left_out = change.dive() is some(dive) and not watched.has(dive.competitor)
-    if not is_left_out {
-      meet.apply(change, matching) catch _ { panic("no change depends on a dive that's left out") }
-    }
-
-    survivors.retain(name => has_target(meet, aimed_at(name, removal)))
+    visit(meet, change)
+    if change.dive() is some(dive) and not competitors.has(dive.competitor) { continue }
+    meet.apply(change, matching) catch _ { panic("no change depends on a dive that's left out") }
   }
 
-  survivors.has(competitor)
+  meet
 }
 
 fn names_in_renames(lines: [u8]) -> List<Text> {
@@ -69,22 +145,3 @@ fn names_in_renames(lines: [u8]) -> List<Text> {
 }
 
 fn entry_in(line: [u8]) -> Entry { decode(line) else panic("the lines have been replayed") }
-
-// Returns the same removal for another competitor.
-fn aimed_at(competitor: Str, removal: Change) -> Change {
-  match removal {
-    :withdraw(slot) => :withdraw(Slot { ..slot, competitor })
-    :difficulty(dive, none) => :difficulty(Dive { ..dive, competitor }, none)
-    :rename(event, _, to) => :rename(event, competitor, to)
-    else => panic("it's a removal")
-  }
-}
-
-fn has_target(meet: Meet, removal: Change) -> Bool {
-  match removal {
-    :withdraw(slot) => meet.score_at(slot) is not none
-    :difficulty(dive, none) => meet.difficulty_of(dive) is not none
-    :rename(name, from, _) => meet.events.get(name) is some(event) and event.lists(from)
-    else => panic("it's a removal")
-  }
-}
