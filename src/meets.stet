@@ -91,7 +91,7 @@ fn Event.score_for(self, slot: Slot) -> Score? {
 
 // Making a change twice has the same effect as making it once, so it can be retried after a crash.
 // `matching` says which marks are from one judge, when a rename joins two rows.
-pub fn Meet.apply(edit self, change: Change, matching: Matching = :wide) {
+pub fn Meet.apply(edit self, change: Change, matching: Matching) {
   claim succeeds == is_allowed(old self, change, matching)
   claim if fails { identical(self, old self) }
   claim if succeeds and change is not :rename(_, _, _) {

@@ -239,15 +239,7 @@ pub fn closest(known: [Text], name: Str) -> Text? {
 // marks that they did then. So neither of these may ever change: a new rule needs a new case.
 pub type Matching = narrow | wide
 
-// How a rename tells whether two marks are from one judge. Two names that match on a saved panel
-// are two judges, and each of that event's marks is a narrow match for one name on it.
-pub fn judge_matching(meet: Meet, event: Str) -> Matching {
-  claim if has_distinct_names(meet) { result is :wide }
-
-  if are_distinct(meet.panel_of(event) else []) { :wide } else { :narrow }
-}
-
-pub fn matches(a: Str, b: Str, matching: Matching = :wide) -> Bool {
+pub fn matches(a: Str, b: Str, matching: Matching) -> Bool {
   claim result == are_one_name(a, b, matching)
 
   a == b or match matching {

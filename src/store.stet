@@ -11,7 +11,8 @@ import ./meets { Change, Dive, Event, Meet, Panel, Refusal, RoundCount, RoundNum
 import ./names { Matching }
 import ./sheets { Difficulty, Score, Trim }
 
-// Only a rename uses `matching`. One that doesn't give it was made with the narrow kind.
+// Only a rename uses `matching`, and earlier versions' renames, which don't give it, were narrow.
+// twins.stet says more.
 data Entry { change: Change, averages: List<Average>, matching: Matching = :narrow }
 
 Entry is Json {
@@ -217,10 +218,6 @@ fn follow(edit meet: Meet, entry: Entry) {
 
 fn entry_for(meet: Meet, change: Change) -> Entry {
   Entry { change, averages: averages_after(meet, change), matching: matching_for(meet, change) }
-}
-
-fn matching_for(meet: Meet, change: Change) -> Matching {
-  if change is :rename(event, _, _) { names.judge_matching(meet, event) } else { :narrow }
 }
 
 // Returns each average that the change may have moved, from a meet in which it has been made.

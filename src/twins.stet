@@ -1,8 +1,28 @@
-// Twins are two names that an earlier version saved, and that now match. A command that has removed
-// one mustn't go on to the other when it's run again.
+// Earlier versions matched names narrowly, so they could save two that now match, such as Yılmaz
+// and YILMAZ. Such names are twins. This version makes none, and keeps apart those that it finds:
+//
+// - Each is still reached by the spellings that reached it then, since `names.closest` tries an
+//   exact match and a narrow one first. Twins on a panel are two judges, each with their own marks.
+// - A saved rename always joins the marks that it first did, by `matching_for`.
+// - A command that has removed one twin doesn't take the other when it's run again, by
+//   `check_twin_is_spared`.
 part of store
 
 import unicode
+
+// How a new change tells whether two marks are from one judge. It's saved in the change's line.
+fn matching_for(meet: Meet, change: Change) -> Matching {
+  // Only a rename asks. The others get Entry's default, just to keep the field out of their lines.
+  if change is :rename(event, _, _) { judge_matching(meet, event) } else { :narrow }
+}
+
+// Twins on a panel are two judges, and each of that event's marks is a narrow match for one name on
+// it.
+fn judge_matching(meet: Meet, event: Str) -> Matching {
+  claim if names.has_distinct_names(meet) { result is :wide }
+
+  if names.are_distinct(meet.panel_of(event) else []) { :wide } else { :narrow }
+}
 
 // What a change takes away from a competitor.
 data Removal { event: Text, competitor: Text, target: Target }
@@ -89,15 +109,15 @@ fn Removal.leaves_twin(self, other: Removal, meet: Meet) -> Bool {
 fn Removal.matches(self, other: Removal) -> Bool {
   @event == other.event and match (@target, other.target) {
     (:mark(round, judge), :mark(other_round, other_judge)) => round == other_round
-      and names.matches(@competitor, other.competitor)
-      and names.matches(judge, other_judge)
+      and names.matches(@competitor, other.competitor, :wide)
+      and names.matches(judge, other_judge, :wide)
     (:difficulty(round), :difficulty(other_round)) =>
-      round == other_round and names.matches(@competitor, other.competitor)
+      round == other_round and names.matches(@competitor, other.competitor, :wide)
 
     // Two renames of one competitor take away the same name, however the new one is spelled.
     (:name(replacement), :name(other_replacement)) => @competitor != other.competitor
-      and names.matches(@competitor, other.competitor)
-      and names.matches(replacement, other_replacement)
+      and names.matches(@competitor, other.competitor, :wide)
+      and names.matches(replacement, other_replacement, :wide)
     else => false
   }
 }
