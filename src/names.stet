@@ -30,37 +30,39 @@ pub fn respell(meet: Meet, change: Change) -> Change {
 // It's the same kind of change, with the same numbers, and each name matches the typed one.
 pub spec fn is_respelling(change: Change, typed: Change) -> Bool {
   match typed {
-    :trim(event, trim) => change is :trim(name, kept) and is_spelling(name, event) and kept == trim
-    :record(slot, score) => change is :record(at, kept) and is_same_slot(at, slot) and kept == score
+    :trim(event, trim) =>
+      change is :trim(name, kept) and is_respelled_name(name, event) and kept == trim
+    :record(slot, score) =>
+      change is :record(at, kept) and is_respelled_slot(at, slot) and kept == score
     :correct(slot, score) =>
-      change is :correct(at, kept) and is_same_slot(at, slot) and kept == score
-    :withdraw(slot) => change is :withdraw(at) and is_same_slot(at, slot)
+      change is :correct(at, kept) and is_respelled_slot(at, slot) and kept == score
+    :withdraw(slot) => change is :withdraw(at) and is_respelled_slot(at, slot)
     :panel(event, panel) => change is :panel(name, kept)
-      and is_spelling(name, event)
+      and is_respelled_name(name, event)
       and kept.size == panel.size
       and every at, judge in panel { kept[at] == unicode.trim(judge) }
     :rounds(event, count) =>
-      change is :rounds(name, kept) and is_spelling(name, event) and kept == count
+      change is :rounds(name, kept) and is_respelled_name(name, event) and kept == count
     :difficulty(dive, difficulty) =>
-      change is :difficulty(at, kept) and is_same_dive(at, dive) and kept == difficulty
+      change is :difficulty(at, kept) and is_respelled_dive(at, dive) and kept == difficulty
     :rename(event, from, to) => change is :rename(name, old_name, new_name)
-      and is_spelling(name, event)
-      and is_spelling(old_name, from)
-      and is_spelling(new_name, to)
+      and is_respelled_name(name, event)
+      and is_respelled_name(old_name, from)
+      and is_respelled_name(new_name, to)
   }
 }
 
-spec fn is_same_slot(slot: Slot, typed: Slot) -> Bool {
-  is_same_dive(slot.dive(), typed.dive()) and is_spelling(slot.judge, typed.judge)
+spec fn is_respelled_slot(slot: Slot, typed: Slot) -> Bool {
+  is_respelled_dive(slot.dive(), typed.dive()) and is_respelled_name(slot.judge, typed.judge)
 }
 
-spec fn is_same_dive(dive: Dive, typed: Dive) -> Bool {
-  is_spelling(dive.event, typed.event)
-    and is_spelling(dive.competitor, typed.competitor)
+spec fn is_respelled_dive(dive: Dive, typed: Dive) -> Bool {
+  is_respelled_name(dive.event, typed.event)
+    and is_respelled_name(dive.competitor, typed.competitor)
     and dive.round == typed.round
 }
 
-spec fn is_spelling(name: Str, typed: Str) -> Bool {
+spec fn is_respelled_name(name: Str, typed: Str) -> Bool {
   name == unicode.trim(typed) or key(name) == key(unicode.trim(typed))
 }
 
@@ -127,18 +129,18 @@ spec fn judge_fits(meet: Meet, slot: Slot) -> Bool {
   }
 }
 
-pub fn respell_event(meet: Meet, typed: Str) -> Text { spelling(meet.events.keys(), typed) }
+pub fn respell_event(meet: Meet, typed: Str) -> Text { respell_name(meet.events.keys(), typed) }
 
 fn respell_dive(meet: Meet, typed: Dive) -> Dive {
-  claim is_same_dive(result, typed)
+  claim is_respelled_dive(result, typed)
   claim if has_distinct_names(meet) { competitor_fits(meet, result) }
 
   event = respell_event(meet, typed.event)
-  Dive { ..typed, event, competitor: spelling(competitors_in(meet, event), typed.competitor) }
+  Dive { ..typed, event, competitor: respell_name(competitors_in(meet, event), typed.competitor) }
 }
 
 fn respell_slot(meet: Meet, typed: Slot) -> Slot {
-  claim is_same_slot(result, typed)
+  claim is_respelled_slot(result, typed)
   claim if meet.score_at(result) is none and meet.panel_of(result.event) is some(panel) {
     panel.has(result.judge) or not matches_any(result.judge, panel)
   }
@@ -152,22 +154,22 @@ fn respell_slot(meet: Meet, typed: Slot) -> Slot {
   // An earlier version could put two names that now match on a panel. Each has its own marks.
   name = unicode.trim(typed.judge)
   panel = meet.panel_of(dive.event) else []
-  listed = closest(panel, name)
-  marked = judges_of(meet, dive).filter(judge => closest(panel, judge) == listed)
+  listed = find_match(panel, name)
+  marked = judges_of(meet, dive).filter(judge => find_match(panel, judge) == listed)
 
   // A mark that's there keeps its judge's spelling, and a new one takes the panel's.
-  judge = closest(marked, name) else listed else name
+  judge = find_match(marked, name) else listed else name
   Slot { event: dive.event, competitor: dive.competitor, judge, round: dive.round }
 }
 
 // The new name takes another competitor's spelling, but never the one that's being replaced.
 fn respell_rename(meet: Meet, event: Str, typed_from: Str, typed_to: Str) -> Change {
   competitors = competitors_in(meet, event)
-  from = spelling(competitors, typed_from)
+  from = respell_name(competitors, typed_from)
 
   // An exact spelling means this competitor, even if an earlier version saved another that matches.
   if unicode.trim(typed_to) == from { return :rename(event, from, from) }
-  :rename(event, from, spelling(competitors.filter(name => name != from), typed_to))
+  :rename(event, from, respell_name(competitors.filter(name => name != from), typed_to))
 }
 
 // Returns the competitor of each of the event's dives, in all of its rounds.
@@ -202,19 +204,19 @@ fn judges_of(meet: Meet, dive: Dive) -> List<Text> {
   sheet.marks.map(mark => mark.judge).sorted()
 }
 
-fn spelling(known: [Text], typed: Str) -> Text {
-  claim is_spelling(result, typed)
+fn respell_name(known: [Text], typed: Str) -> Text {
+  claim is_respelled_name(result, typed)
   claim known.has(result) or result == unicode.trim(typed)
 
   // A new spelling never matches one that's there already.
   claim known.has(result) or every name in known { key(name) != key(result) }
 
   trimmed = unicode.trim(typed)
-  closest(known, trimmed) else trimmed
+  find_match(known, trimmed) else trimmed
 }
 
 // Returns the known name that this one means.
-pub fn closest(known: [Text], name: Str) -> Text? {
+pub fn find_match(known: [Text], name: Str) -> Text? {
   claim (result is not none) == matches_any(name, known)
   claim if result is some(found) { known.has(found) and key(found) == key(name) }
   claim if known.has(name) { result == name }
@@ -316,8 +318,8 @@ fn narrow_key(name: Str) -> Text {
   unicode.name_key(shown)
 }
 
-expect spelling(["Ann", "Zoë"], " ZOE\u{308} ") == "Zoë"
-expect spelling(["Ann", "Zoë"], " Zoe ") == "Zoe"
+expect respell_name(["Ann", "Zoë"], " ZOE\u{308} ") == "Zoë"
+expect respell_name(["Ann", "Zoë"], " Zoe ") == "Zoe"
 
 // Whether the name puts anything on the screen.
 pub fn is_visible(name: Str) -> Bool { name.chars.any(char => not is_blank(char)) }

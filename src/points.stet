@@ -34,7 +34,7 @@ pub fn awaited(sheet: Sheet, panel: Panel?) -> List<Text> {
   claim result.is_empty() == has_every_mark(sheet, panel)
 
   judges = panel else return []
-  marked = sheet.marks.map(mark => names.closest(judges, mark.judge))
+  marked = sheet.marks.map(mark => names.find_match(judges, mark.judge))
   judges.filter(judge => not marked.any(name => name == judge))
 }
 
@@ -52,7 +52,7 @@ pub spec fn are_earned(points: Points?, sheet: Sheet, panel: Panel?) -> Bool {
 spec fn has_every_mark(sheet: Sheet, panel: Panel?) -> Bool {
   if panel is some(judges) {
     every judge in judges {
-      any mark in sheet.marks { names.closest(judges, mark.judge) == judge }
+      any mark in sheet.marks { names.find_match(judges, mark.judge) == judge }
     }
   }
 }

@@ -1,7 +1,7 @@
 // Earlier versions matched names narrowly, so they could save two that now match, such as Yılmaz
 // and YILMAZ. Such names are twins. This version makes none, and keeps apart those that it finds:
 //
-// - Each is still reached by the spellings that reached it then, since `names.closest` tries an
+// - Each is still reached by the spellings that reached it then, since `names.find_match` tries an
 //   exact match and a narrow one first. Twins on a panel are two judges, each with their own marks.
 // - A saved rename always joins the marks that it first did, by `matching_for`.
 // - A command that has removed one twin doesn't take the other when it's run again, by
