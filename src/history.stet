@@ -173,5 +173,5 @@ proof fn parts_grow(lines: [u8], line: [u8]) {
 
 // A new meet has no two names that match, and `commit` keeps it so.
 pub proof fn names_start_distinct(meet: Meet) {
-  claim if records([], meet) { names.has_distinct_names(meet) }
+  claim if records([], meet) { has_distinct_names(meet) }
 }

@@ -3,11 +3,13 @@ import cli
 import io
 import system
 import unicode
+import ./distinct_names { repeats_a_judge }
 import ./journal { JournalError }
 import ./meets { Change, Dive, Refusal, RoundCount, RoundNumber, Slot }
 import ./names
 import ./report
 import ./sheets { Count, Difficulty, Score, Tenths, Trim }
+import ./spellings
 import ./store
 
 // Only the journal writes files, and only `commit` gives it lines.
@@ -132,7 +134,7 @@ fn run(folder: Path, command: Command) -> Text {
   claim if command is :show(_) | :standings(_) { save never called }
   claim save.calls.size <= 1
   claim before save(saved_in, change, _) { saved_in == folder and asks_for(command, change) }
-  claim before save(_, change, _) { not names.repeats_a_judge(change) }
+  claim before save(_, change, _) { not repeats_a_judge(change) }
   claim before save(_, _, is_round_assumed) {
     if command is :record(_, _, _, _, options)
         | :correct(_, _, _, _, options)
@@ -249,7 +251,7 @@ fn show(folder: Path, only_event: Name?) -> Text {
 
   meet = store.load(folder)
   typed = only_event else return report.meet_table(meet)
-  name = names.respell_event(meet, typed.text)
+  name = spellings.respell_event(meet, typed.text)
   report.event_table(name, meet.events.get(name) else fail Refusal.no_event(name))
 }
 
@@ -257,12 +259,12 @@ fn show_standings(folder: Path, typed: Name) -> Text {
   claim never uses files except [files.read]
   claim before report.standings_table(name, event) {
     last store.load(folder) returned meet
-      and name == names.respell_event(meet, typed.text)
+      and name == spellings.respell_event(meet, typed.text)
       and meet.events.get(name) == event
   }
 
   meet = store.load(folder)
-  name = names.respell_event(meet, typed.text)
+  name = spellings.respell_event(meet, typed.text)
   report.standings_table(name, meet.events.get(name) else fail Refusal.no_event(name))
 }
 

@@ -1,4 +1,4 @@
-fn is_same_name(a: Str, b: Str) -> Bool { respell_name([copy a], b) == a }
+fn is_same_name(a: Str, b: Str) -> Bool { find_match([copy a], unicode.trim(b)) == a }
 
 // Each character that a command accepts in a name, and that Unicode has given a meaning.
 fn for_each_char(check: fn(Char)) {

@@ -6,10 +6,12 @@ part history, twins
 
 import io
 import json { Json }
+import ./distinct_names { adds_no_second_spelling, has_distinct_names, repeats_a_judge }
 import ./journal { JournalError }
 import ./meets { Change, Dive, Event, Meet, Panel, Refusal, RoundCount, RoundNumber, Slot }
 import ./names { Matching }
 import ./sheets { Difficulty, Score, Trim }
+import ./spellings
 
 // Only a rename uses `matching`, and earlier versions' renames, which don't give it, were narrow.
 // twins.stet says more.
@@ -59,16 +61,16 @@ pub data Saved { change: Change, meet: Meet }
 // other. That's checked here, under the lock, since another command may be adding rounds.
 pub fn commit(folder: Path, requested: Change, is_round_assumed: Bool = false) -> Saved {
   claim if succeeds { journal.Writer.append returned _ }
-  claim if succeeds { names.is_respelling(result.change, requested) }
+  claim if succeeds { spellings.is_respelling(result.change, requested) }
   claim if succeeds
       and is_round_assumed
       and requested is not :trim(_, _) | :panel(_, _) | :rounds(_, _) | :rename(_, _, _) {
     result.meet.rounds_in(result.change.event_name()) == 1
   }
 
-  claim if succeeds and not names.repeats_a_judge(requested) {
+  claim if succeeds and not repeats_a_judge(requested) {
     last replay returned loaded
-      and (not names.has_distinct_names(loaded) or names.has_distinct_names(result.meet))
+      and (not has_distinct_names(loaded) or has_distinct_names(result.meet))
   }
 
   // The meet that's returned is the one that the log held, with just this change made. It's also
@@ -99,7 +101,7 @@ pub fn commit(folder: Path, requested: Change, is_round_assumed: Bool = false) -
   claim journal.open.calls.size <= 1
   claim journal.Writer.append.calls.size <= 1
   claim before journal.Writer.append(_, line) {
-    last names.respell(change: typed) returned respelled
+    last spellings.respell(change: typed) returned respelled
       and typed == requested
       and last apply_and_encode(change: applied) returned encoded
       and applied == respelled
@@ -112,7 +114,7 @@ pub fn commit(folder: Path, requested: Change, is_round_assumed: Bool = false) -
   if lines.is_empty() and not can_start_meet { fail JournalError.no_journal }
 
   var meet = replay(lines)
-  change = names.respell(meet, requested)
+  change = spellings.respell(meet, requested)
   if is_round_assumed and change.dive() is some(dive) { check_one_round(meet, dive.event) }
   check_twin_is_spared(lines, requested, change)
 
@@ -131,10 +133,8 @@ fn check_one_round(meet: Meet, name: Str) {
 
 // Makes the change in memory, and returns the line that saves it.
 fn apply_and_encode(edit meet: Meet, change: Change) -> Text {
-  claim if succeeds
-      and names.has_distinct_names(old meet)
-      and names.adds_no_second_spelling(old meet, change) {
-    names.has_distinct_names(meet)
+  claim if succeeds and has_distinct_names(old meet) and adds_no_second_spelling(old meet, change) {
+    has_distinct_names(meet)
   }
 
   claim if succeeds { json.spells(result, entry_for(meet, change)) }

@@ -19,7 +19,7 @@ fn matching_for(meet: Meet, change: Change) -> Matching {
 // Twins on a panel are two judges, and each of that event's marks is a narrow match for one name on
 // it.
 fn judge_matching(meet: Meet, event: Str) -> Matching {
-  claim if names.has_distinct_names(meet) { result is :wide }
+  claim if has_distinct_names(meet) { result is :wide }
 
   if names.are_distinct(meet.panel_of(event) else []) { :wide } else { :narrow }
 }
