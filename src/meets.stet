@@ -1,4 +1,6 @@
 // A meet's events and marks in memory, and the changes that the scorekeeper can make to them.
+part change_rules, rename_rules
+
 import json { Json }
 import ./names { Matching }
 import ./sheets { Difficulty, Mark, Score, Sheet, Trim }
@@ -344,24 +346,6 @@ fn Event.rename(edit self, from: Str, to: Str, matching: Matching) {
   @sheets = renamed
 }
 
-// This is the sheet that a rename leaves at the key.
-spec fn Event.is_renamed_sheet(
-  self,
-  sheet: Sheet?,
-  key: (RoundNumber, Text),
-  from: Str,
-  to: Str,
-  matching: Matching,
-) -> Bool {
-  if key.1 == from { return sheet is none }
-  if key.1 != to { return sheet == @sheets.get(key) }
-  match (@sheets.get(key), @sheets.get((key.0, from))) {
-    (some(kept), some(joining)) =>
-      sheet is some(joined) and joined.is_join_of(kept, joining, matching)
-    (kept, joining) => sheet == (kept else joining)
-  }
-}
-
 fn Event.set_trim(edit self, trim: Trim) {
   claim @trim == trim
   claim every slot: Slot { @score_for(slot) == (old self).score_for(slot) }
@@ -394,196 +378,4 @@ fn Event.set_sheet(edit self, key: (RoundNumber, Text), take sheet: Sheet) {
   proved require every mark in sheet.marks { admits(@panel, mark.judge) }
 
   if sheet.is_blank() { @sheets.retain((other, _) => other != key) } else { @sheets[key] = sheet }
-}
-
-pub spec fn Meet.sheet_of(self, dive: Dive) -> Sheet? {
-  (try @events.get(dive.event)).sheets.get((dive.round, dive.competitor))
-}
-
-pub spec fn Meet.rounds_in(self, event: Str) -> RoundCount? { @events.get(event)?.round_count }
-
-spec fn Meet.has_round(self, event: Str, round: RoundNumber) -> Bool {
-  @rounds_in(event) is some(count) and round <= count
-}
-
-pub spec fn Change.event_name(self) -> Text {
-  match self {
-    :trim(event, _) | :panel(event, _) | :rounds(event, _) | :rename(event, _, _) => event
-    :record(slot, _) | :correct(slot, _) | :withdraw(slot) => slot.event
-    :difficulty(dive, _) => dive.event
-  }
-}
-
-spec fn Change.affects(self, dive: Dive) -> Bool {
-  match self {
-    :trim(named, _) => named == dive.event
-    :record(slot, _) | :correct(slot, _) | :withdraw(slot) => slot.dive() == dive
-    :difficulty(named, _) => named == dive
-    :rename(event, from, to) =>
-      dive.event == event and (dive.competitor == from or dive.competitor == to)
-    :panel(_, _) | :rounds(_, _) => false
-  }
-}
-
-spec fn is_allowed(meet: Meet, change: Change, matching: Matching) -> Bool {
-  match change {
-    :trim(_, _) => true
-    :record(slot, score) => meet.has_round(slot.event, slot.round)
-      and admits(meet.panel_of(slot.event), slot.judge)
-      and (meet.score_at(slot) is none or meet.score_at(slot) == score)
-    :correct(slot, _) | :withdraw(slot) => meet.score_at(slot) is not none
-    :panel(event, panel) => meet.events.has(event) and every slot: Slot {
-      if slot.event == event and meet.score_at(slot) is not none { admits(panel, slot.judge) }
-    }
-    :rounds(event, count) => meet.events.has(event) and every dive: Dive {
-      if dive.event == event and meet.sheet_of(dive) is not none { dive.round <= count }
-    }
-    :difficulty(dive, some(_)) => meet.has_round(dive.event, dive.round)
-    :difficulty(dive, none) => meet.difficulty_of(dive) is not none
-    :rename(event, from, to) => can_rename(meet, event, from, to, matching)
-  }
-}
-
-spec fn can_rename(meet: Meet, event: Text, from: Text, to: Text, matching: Matching) -> Bool {
-  opaque
-  meet.has_competitor(event, from) and (from == to or judges_agree(meet, event, from, to, matching))
-}
-
-spec fn Meet.has_competitor(self, event: Text, competitor: Text) -> Bool {
-  any round: RoundNumber { @sheet_of(Dive { event, competitor, round }) is not none }
-}
-
-// No judge gave the two competitors different marks in one round.
-spec fn judges_agree(
-  meet: Meet,
-  event: Text,
-  first: Text,
-  second: Text,
-  matching: Matching,
-) -> Bool {
-  every round: RoundNumber {
-    if meet.sheet_of(Dive { event, competitor: first, round }) is some(a)
-        and meet.sheet_of(Dive { event, competitor: second, round }) is some(b) {
-      a.agrees_with(b, matching)
-    }
-  }
-}
-
-// An event without a panel takes any judge.
-spec fn admits(panel: Panel?, judge: Str) -> Bool {
-  if panel is some(judges) { names.matches_any(judge, judges) }
-}
-
-spec fn score_after(change: Change, slot: Slot, before: Score?) -> Score? {
-  match change {
-    :record(named, score) | :correct(named, score) if named == slot => score
-    :withdraw(named) if named == slot => none
-    else => before
-  }
-}
-
-spec fn renamed_score(
-  meet: Meet,
-  event: Text,
-  from: Text,
-  to: Text,
-  slot: Slot,
-  matching: Matching,
-) -> Score? {
-  opaque
-  if slot.event != event or from == to { return meet.score_at(slot) }
-  if slot.competitor == from { return none }
-  if slot.competitor != to or meet.has_judge_of(slot, matching) { return meet.score_at(slot) }
-  meet.score_at(Slot { ..slot, competitor: from })
-}
-
-// The slot's dive has a mark from its judge, in any spelling.
-spec fn Meet.has_judge_of(self, slot: Slot, matching: Matching) -> Bool {
-  any judge: Text {
-    names.are_one_name(judge, slot.judge, matching)
-      and @score_at(Slot { ..slot, judge }) is not none
-  }
-}
-
-spec fn difficulty_after(meet: Meet, change: Change, dive: Dive) -> Difficulty? {
-  before = meet.difficulty_of(dive)
-  match change {
-    :difficulty(named, difficulty) if named == dive => difficulty
-    :rename(event, from, to) if event == dive.event and from != to => {
-      if dive.competitor == from { return none }
-      if dive.competitor != to { return before }
-      before else meet.difficulty_of(Dive { ..dive, competitor: from })
-    }
-    else => before
-  }
-}
-
-spec fn trim_after(change: Change, event: Text, before: Trim?) -> Trim? {
-  if change is :trim(named, trim) and named == event { trim } else { before }
-}
-
-spec fn panel_after(change: Change, event: Text, before: Panel?) -> Panel? {
-  if change is :panel(named, panel) and named == event { panel } else { before }
-}
-
-// An event starts with one round.
-spec fn rounds_after(change: Change, event: Text, before: RoundCount?) -> RoundCount? {
-  match change {
-    :rounds(named, count) if named == event => count
-    :trim(named, _) if named == event and before is none => 1
-    else => before
-  }
-}
-
-proof fn score_follows_sheets(
-  before: Meet,
-  after: Meet,
-  from: Text,
-  to: Text,
-  slot: Slot,
-  matching: Matching,
-) {
-  require from != to
-  require before.events.get(slot.event) is some(event)
-    and event.is_renamed_sheet(
-      after.sheet_of(slot.dive()),
-      (slot.round, slot.competitor),
-      from,
-      to,
-      matching,
-    )
-  claim after.score_at(slot) == renamed_score(before, slot.event, from, to, slot, matching)
-
-  if before.sheet_of(slot.dive()) is some(kept) {
-    prove every judge: Text {
-      before.score_at(Slot { ..slot, judge }) == kept.score_from(judge)
-    }
-
-    prove before.has_judge_of(slot, matching) == kept.is_marked_by(slot.judge, matching)
-    if slot.competitor == to
-        and before.sheet_of(Dive { ..slot.dive(), competitor: from }) is some(joining)
-        and after.sheet_of(slot.dive()) is some(joined) {
-      prove joined.has_joined_score(kept, joining, slot.judge, matching)
-    }
-  } else {
-    prove not before.has_judge_of(slot, matching)
-  }
-}
-
-// Whatever rows it joins, a rename never loses a judge's mark or changes what they gave.
-pub proof fn rename_loses_no_mark(
-  meet: Meet,
-  from: Text,
-  to: Text,
-  slot: Slot,
-  matching: Matching,
-) {
-  require can_rename(meet, slot.event, from, to, matching), meet.score_at(slot) is not none
-
-  spec competitor = if slot.competitor == from { to } else { slot.competitor }
-  claim any judge: Text {
-    names.are_one_name(judge, slot.judge, matching)
-      and renamed_score(meet, slot.event, from, to, Slot { ..slot, competitor, judge }, matching)
-        == meet.score_at(slot)
-  }
 }
