@@ -1,5 +1,6 @@
 // A meet's events and marks in memory, and the changes that the scorekeeper can make to them.
-part change_rules, rename_rules
+// `Meet.apply` is the way in. It hands each kind of change to a method below, or in renames.stet.
+part change_rules, rename_rules, renames
 
 import json { Json }
 import ./names { Matching }
@@ -87,6 +88,16 @@ pub fn Meet.difficulty_of(self, dive: Dive) -> Difficulty? {
 
 pub fn Meet.panel_of(self, event: Str) -> Panel? { (try @events.get(event)).panel }
 
+pub fn Event.lists(self, competitor: Str) -> Bool {
+  claim result == any round: RoundNumber { @sheets.has((round, competitor)) }
+
+  for round in 1..=@round_count {
+    if @sheets.has((round, competitor)) { return true }
+  }
+
+  false
+}
+
 fn Event.score_for(self, slot: Slot) -> Score? {
   (try @sheets.get((slot.round, slot.competitor))).score_from(slot.judge)
 }
@@ -156,100 +167,71 @@ pub fn Meet.apply(edit self, change: Change, matching: Matching) {
   }
 
   match change {
-    :trim(name, trim) => @events.get_or_insert(name, Event { trim, sheets: Map() }).set_trim(trim)
-    :record(slot, score) => {
-      edit event = @event_with_round(slot.event, slot.round)
-      if event.panel is some(panel) and not names.is_among(slot.judge, panel) {
-        fail Refusal.not_on_panel(slot, panel)
-      }
-
-      if event.score_for(slot) is some(earlier) and earlier != score {
-        fail Refusal.already_marked(slot, earlier)
-      }
-
-      event.set_score(slot, score)
-    }
-    :correct(slot, score) => {
-      edit event = @event_with_round(slot.event, slot.round)
-      if event.score_for(slot) is none { fail Refusal.no_mark(slot) }
-      event.set_score(slot, score)
-    }
-    :withdraw(slot) => {
-      edit event = @event_with_round(slot.event, slot.round)
-      if event.score_for(slot) is none { fail Refusal.no_mark(slot) }
-      key = (slot.round, slot.competitor)
-      event.set_sheet(key, event.sheets[key].with_score(slot.judge, none))
-    }
-    :panel(name, panel) => {
-      edit event = @events.get(name) else fail Refusal.no_event(name)
-      if event.mark_left_off(panel) is some((round, competitor, judge)) {
-        fail Refusal.left_off_panel(Slot { event: name, competitor, judge, round })
-      }
-
-      event.panel = panel
-    }
-    :rounds(name, count) => {
-      edit event = @events.get(name) else fail Refusal.no_event(name)
-      if event.dive_after(count) is some((round, competitor)) {
-        fail Refusal.round_in_use(Dive { event: name, competitor, round })
-      }
-
-      event.round_count = count
-    }
-    :difficulty(dive, difficulty) => {
-      edit event = @event_with_round(dive.event, dive.round)
-      key = (dive.round, dive.competitor)
-      sheet = event.sheets.get(key) else Sheet(event.trim)
-      if difficulty is none and sheet.difficulty is none { fail Refusal.no_difficulty(dive) }
-      event.set_sheet(key, sheet.with_difficulty(difficulty))
-    }
-    :rename(name, from, to) => @rename(name, from, to, matching)
+    :trim(event, trim) => @set_trim(event, trim)
+    :record(slot, score) => @record(slot, score)
+    :correct(slot, score) => @correct(slot, score)
+    :withdraw(slot) => @withdraw(slot)
+    :panel(event, panel) => @set_panel(event, panel)
+    :rounds(event, count) => @set_rounds(event, count)
+    :difficulty(dive, difficulty) => @set_difficulty(dive, difficulty)
+    :rename(event, from, to) => @rename(event, from, to, matching)
   }
 }
 
-fn Meet.rename(edit self, name: Text, from: Text, to: Text, matching: Matching) {
-  claim succeeds == can_rename(old self, name, from, to, matching)
-  claim if fails or from == to { identical(self, old self) }
-  claim if succeeds {
-    every slot: Slot {
-      @score_at(slot) == renamed_score(old self, name, from, to, slot, matching)
-    }
+fn Meet.set_trim(edit self, name: Text, trim: Trim) {
+  @events.get_or_insert(name, Event { trim, sheets: Map() }).set_trim(trim)
+}
+
+fn Meet.record(edit self, slot: Slot, score: Score) {
+  edit event = @event_with_round(slot.event, slot.round)
+  if event.panel is some(panel) and not names.is_among(slot.judge, panel) {
+    fail Refusal.not_on_panel(slot, panel)
   }
 
-  claim if succeeds {
-    every dive: Dive {
-      @difficulty_of(dive) == difficulty_after(old self, :rename(name, from, to), dive)
-    }
+  if event.score_for(slot) is some(earlier) and earlier != score {
+    fail Refusal.already_marked(slot, earlier)
   }
 
-  // No third competitor's dive is touched, and no other event.
-  claim every dive: Dive {
-    if dive.event != name or (dive.competitor != from and dive.competitor != to) {
-      @sheet_of(dive) == (old self).sheet_of(dive)
-    }
-  }
+  event.set_score(slot, score)
+}
 
-  claim every other: Text {
-    @events.get(other)?.trim == (old @events).get(other)?.trim
-      and @panel_of(other) == (old self).panel_of(other)
-      and @rounds_in(other) == (old self).rounds_in(other)
-  }
+fn Meet.correct(edit self, slot: Slot, score: Score) {
+  edit event = @event_with_round(slot.event, slot.round)
+  if event.score_for(slot) is none { fail Refusal.no_mark(slot) }
+  event.set_score(slot, score)
+}
 
+fn Meet.withdraw(edit self, slot: Slot) {
+  edit event = @event_with_round(slot.event, slot.round)
+  if event.score_for(slot) is none { fail Refusal.no_mark(slot) }
+  key = (slot.round, slot.competitor)
+  event.set_sheet(key, event.sheets[key].with_score(slot.judge, none))
+}
+
+fn Meet.set_panel(edit self, name: Text, panel: Panel) {
   edit event = @events.get(name) else fail Refusal.no_event(name)
-  if not event.lists(from) { fail Refusal.no_competitor(name, from) }
-  if from == to { return }
-  if event.conflict_between(from, to, matching) is some((round, mark, other)) {
-    fail Refusal.marks_conflict(Dive { event: name, competitor: from, round }, mark, to, other)
+  if event.mark_left_off(panel) is some((round, competitor, judge)) {
+    fail Refusal.left_off_panel(Slot { event: name, competitor, judge, round })
   }
 
-  event.rename(from, to, matching)
-  prove every slot: Slot {
-    if slot.event == name {
-      @score_at(slot) == renamed_score(old self, name, from, to, slot, matching)
-    }
-  } by {
-    score_follows_sheets(old self, self, from, to, slot, matching)
+  event.panel = panel
+}
+
+fn Meet.set_rounds(edit self, name: Text, count: RoundCount) {
+  edit event = @events.get(name) else fail Refusal.no_event(name)
+  if event.dive_after(count) is some((round, competitor)) {
+    fail Refusal.round_in_use(Dive { event: name, competitor, round })
   }
+
+  event.round_count = count
+}
+
+fn Meet.set_difficulty(edit self, dive: Dive, difficulty: Difficulty?) {
+  edit event = @event_with_round(dive.event, dive.round)
+  key = (dive.round, dive.competitor)
+  sheet = event.sheets.get(key) else Sheet(event.trim)
+  if difficulty is none and sheet.difficulty is none { fail Refusal.no_difficulty(dive) }
+  event.set_sheet(key, sheet.with_difficulty(difficulty))
 }
 
 fn Meet.event_with_round(self, name: Str, round: RoundNumber) -> edit Event fails Refusal {
@@ -275,75 +257,6 @@ fn Event.dive_after(self, last_round: RoundNumber) -> (RoundNumber, Text)? {
   }
 
   none
-}
-
-pub fn Event.lists(self, competitor: Str) -> Bool {
-  claim result == any round: RoundNumber { @sheets.has((round, competitor)) }
-
-  for round in 1..=@round_count {
-    if @sheets.has((round, competitor)) { return true }
-  }
-
-  false
-}
-
-// Returns a round in which one judge gave these competitors different marks, and the two marks.
-fn Event.conflict_between(
-  self,
-  first: Str,
-  second: Str,
-  matching: Matching,
-) -> (RoundNumber, Mark, Mark)? {
-  claim (result is none) == every round: RoundNumber {
-    if @sheets.get((round, first)) is some(a) and @sheets.get((round, second)) is some(b) {
-      a.agrees_with(b, matching)
-    }
-  }
-
-  for (round, competitor), sheet in @sheets {
-    if competitor != first { continue }
-    other = @sheets.get((round, second)) else continue
-    if sheet.conflict_with(other, matching) is some((own, theirs)) { return (round, own, theirs) }
-  }
-
-  none
-}
-
-// The map is built again, since a row that only changes its name has to keep its place.
-fn Event.rename(edit self, from: Str, to: Str, matching: Matching) {
-  proved require from != to
-  claim @trim == old @trim and @panel == old @panel and @round_count == old @round_count
-  claim every key: (RoundNumber, Text) {
-    (old self).is_renamed_sheet(@sheets.get(key), key, from, to, matching)
-  }
-
-  var renamed = Map<(RoundNumber, Text), Sheet>()
-  for (round, competitor), sheet in @sheets {
-    invariant every key, made in renamed { @is_renamed_sheet(made, key, from, to, matching) }
-    invariant every _, made in renamed { made.trim == @trim and not made.is_blank() }
-    invariant every _, made in renamed {
-      every mark in made.marks { admits(@panel, mark.judge) }
-    }
-
-    invariant every key, _ in @sheets {
-      _rest.has(key)
-        or if key.1 == from {
-          @sheets.has((key.0, to)) or renamed.has((key.0, to))
-        } else {
-          renamed.has(key)
-        }
-    }
-
-    if competitor == from {
-      if not @sheets.has((round, to)) { renamed[(round, to)] = sheet }
-    } else if competitor == to and @sheets.get((round, from)) is some(joining) {
-      renamed[(round, to)] = sheet.joined_by(joining, matching)
-    } else {
-      renamed[(round, competitor)] = sheet
-    }
-  }
-
-  @sheets = renamed
 }
 
 fn Event.set_trim(edit self, trim: Trim) {
