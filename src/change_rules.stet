@@ -83,7 +83,10 @@ pub spec fn Change.event_name(self) -> Text {
 }
 
 pub spec fn Meet.sheet_of(self, dive: Dive) -> Sheet? {
-  (try @events.get(dive.event)).sheets.get((dive.round, dive.competitor))
+  (try @events.get(dive.event)).sheets.get(DiveKey {
+    round: dive.round,
+    competitor: dive.competitor,
+  })
 }
 
 pub spec fn Meet.rounds_in(self, event: Str) -> RoundCount? { @events.get(event)?.round_count }

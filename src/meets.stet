@@ -11,12 +11,12 @@ pub type Meet { pub readonly events: Map<Text, Event> = Map() }
 // A dive has a sheet only while it has a mark or a difficulty. The sheets are in order of entry.
 pub type Event {
   pub readonly trim: Trim,
-  pub readonly sheets: Map<(RoundNumber, Text), Sheet>,  // by round and competitor
+  pub readonly sheets: Map<DiveKey, Sheet>,
   pub readonly panel: Panel? = none,
   pub readonly round_count: RoundCount = 1,
 }
   claim every _, sheet in @sheets { sheet.trim == @trim and not sheet.is_blank() }
-  claim every (round, _), _ in @sheets { round <= @round_count }
+  claim every key, _ in @sheets { key.round <= @round_count }
   claim every _, sheet in @sheets {
     every mark in sheet.marks { admits(@panel, mark.judge) }
   }
@@ -30,14 +30,29 @@ pub type RoundNumber = Int where it >= 1
 // One competitor's turn in one round of one event.
 pub data Dive { event: Text, competitor: Text, round: RoundNumber }
 
-// The place for one judge's mark for one dive. Marks that were saved without a round are in the
-// first.
+// A dive without its event, which is how that event keeps it.
+pub data DiveKey { round: RoundNumber, competitor: Text }
+
+// The place for one judge's mark for one dive. It repeats the dive's fields, since that's how it's
+// saved. Marks that were saved without a round are in the first.
 pub data Slot { event: Text, competitor: Text, judge: Text, round: RoundNumber = 1 }
 pub Slot is Json { omits_defaults = true }
+
+fn Dive.key(self) -> DiveKey { DiveKey { round: @round, competitor: @competitor } }
+
+pub fn Dive.slot_for(self, judge: Str) -> Slot {
+  Slot { event: @event, competitor: @competitor, judge, round: @round }
+}
+
+pub fn DiveKey.dive_in(self, event: Str) -> Dive {
+  Dive { event, competitor: @competitor, round: @round }
+}
 
 pub fn Slot.dive(self) -> Dive {
   Dive { event: @event, competitor: @competitor, round: @round }
 }
+
+fn Slot.key(self) -> DiveKey { DiveKey { round: @round, competitor: @competitor } }
 
 pub type Change =
   | trim(event: Text, trim: Trim)  // This also opens the event, if it's new.
@@ -83,23 +98,28 @@ pub fn Meet.new() -> Meet {
 pub fn Meet.score_at(self, slot: Slot) -> Score? { (try @events.get(slot.event)).score_for(slot) }
 
 pub fn Meet.difficulty_of(self, dive: Dive) -> Difficulty? {
-  (try (try @events.get(dive.event)).sheets.get((dive.round, dive.competitor))).difficulty
+  (try (try @events.get(dive.event)).sheets.get(dive.key())).difficulty
 }
 
 pub fn Meet.panel_of(self, event: Str) -> Panel? { (try @events.get(event)).panel }
 
+// `competitor` is a Text since a Str would be copied, for every line that's loaded.
+pub fn Event.sheet_at(self, round: RoundNumber, competitor: Text) -> read Sheet? {
+  @sheets.get(DiveKey { round, competitor })
+}
+
 pub fn Event.lists(self, competitor: Str) -> Bool {
-  claim result == any round: RoundNumber { @sheets.has((round, competitor)) }
+  claim result == any round: RoundNumber { @sheets.has(DiveKey { round, competitor }) }
 
   for round in 1..=@round_count {
-    if @sheets.has((round, competitor)) { return true }
+    if @sheets.has(DiveKey { round, competitor }) { return true }
   }
 
   false
 }
 
 fn Event.score_for(self, slot: Slot) -> Score? {
-  (try @sheets.get((slot.round, slot.competitor))).score_from(slot.judge)
+  (try @sheets.get(slot.key())).score_from(slot.judge)
 }
 
 // Making a change twice has the same effect as making it once, so it can be retried after a crash.
@@ -204,14 +224,14 @@ fn Meet.correct(edit self, slot: Slot, score: Score) {
 fn Meet.withdraw(edit self, slot: Slot) {
   edit event = @event_with_round(slot.event, slot.round)
   if event.score_for(slot) is none { fail Refusal.no_mark(slot) }
-  key = (slot.round, slot.competitor)
+  key = slot.key()
   event.set_sheet(key, event.sheets[key].with_score(slot.judge, none))
 }
 
 fn Meet.set_panel(edit self, name: Text, panel: Panel) {
   edit event = @events.get(name) else fail Refusal.no_event(name)
-  if event.mark_left_off(panel) is some((round, competitor, judge)) {
-    fail Refusal.left_off_panel(Slot { event: name, competitor, judge, round })
+  if event.mark_left_off(panel) is some((key, judge)) {
+    fail Refusal.left_off_panel(key.dive_in(name).slot_for(judge))
   }
 
   event.panel = panel
@@ -219,16 +239,14 @@ fn Meet.set_panel(edit self, name: Text, panel: Panel) {
 
 fn Meet.set_rounds(edit self, name: Text, count: RoundCount) {
   edit event = @events.get(name) else fail Refusal.no_event(name)
-  if event.dive_after(count) is some((round, competitor)) {
-    fail Refusal.round_in_use(Dive { event: name, competitor, round })
-  }
+  if event.dive_after(count) is some(key) { fail Refusal.round_in_use(key.dive_in(name)) }
 
   event.round_count = count
 }
 
 fn Meet.set_difficulty(edit self, dive: Dive, difficulty: Difficulty?) {
   edit event = @event_with_round(dive.event, dive.round)
-  key = (dive.round, dive.competitor)
+  key = dive.key()
   sheet = event.sheets.get(key) else Sheet(event.trim)
   if difficulty is none and sheet.difficulty is none { fail Refusal.no_difficulty(dive) }
   event.set_sheet(key, sheet.with_difficulty(difficulty))
@@ -240,20 +258,20 @@ fn Meet.event_with_round(self, name: Str, round: RoundNumber) -> edit Event fail
   event
 }
 
-// Returns the round, the competitor and the judge of a mark whose judge isn't on this panel.
-fn Event.mark_left_off(self, panel: Panel) -> (RoundNumber, Text, Text)? {
-  for (round, competitor), sheet in @sheets {
+// Returns the dive and the judge of a mark whose judge isn't on this panel.
+fn Event.mark_left_off(self, panel: Panel) -> (DiveKey, Text)? {
+  for key, sheet in @sheets {
     mark = sheet.marks.first_where(each => not names.is_among(each.judge, panel)) else continue
-    return (round, competitor, mark.judge)
+    return (key, mark.judge)
   }
 
   none
 }
 
-// Returns the round and the competitor of a dive that's in a later round than this one.
-fn Event.dive_after(self, last_round: RoundNumber) -> (RoundNumber, Text)? {
-  for (round, competitor), _ in @sheets {
-    if round > last_round { return (round, competitor) }
+// Returns a dive that's in a later round than this one.
+fn Event.dive_after(self, last_round: RoundNumber) -> DiveKey? {
+  for key, _ in @sheets {
+    if key.round > last_round { return key }
   }
 
   none
@@ -262,7 +280,7 @@ fn Event.dive_after(self, last_round: RoundNumber) -> (RoundNumber, Text)? {
 fn Event.set_trim(edit self, trim: Trim) {
   claim @trim == trim
   claim every slot: Slot { @score_for(slot) == (old self).score_for(slot) }
-  claim every key: (RoundNumber, Text) {
+  claim every key: DiveKey {
     @sheets.get(key)?.difficulty == (old @sheets).get(key)?.difficulty
   }
 
@@ -282,12 +300,12 @@ fn Event.set_score(edit self, slot: Slot, score: Score) {
     }
   }
 
-  edit sheet = @sheets.get_or_insert((slot.round, slot.competitor), Sheet(@trim))
+  edit sheet = @sheets.get_or_insert_by(slot.key(), () => Sheet(@trim))
   sheet = sheet.with_score(slot.judge, score)
 }
 
-fn Event.set_sheet(edit self, key: (RoundNumber, Text), take sheet: Sheet) {
-  proved require key.0 <= @round_count, sheet.trim == @trim
+fn Event.set_sheet(edit self, key: DiveKey, take sheet: Sheet) {
+  proved require key.round <= @round_count, sheet.trim == @trim
   proved require every mark in sheet.marks { admits(@panel, mark.judge) }
 
   if sheet.is_blank() { @sheets.retain((other, _) => other != key) } else { @sheets[key] = sheet }

@@ -13,7 +13,7 @@ fn meet_with_marks() -> Meet {
   meet
 }
 
-fn Meet.anns_average(self) -> Score? { @events["3m"].sheets[(1, "Ann")].average }
+fn Meet.anns_average(self) -> Score? { @events["3m"].sheets[ann("a").key()].average }
 
 test "a correction changes the average" {
   var meet = meet_with_marks()
@@ -84,10 +84,10 @@ test "each round has its own marks, and they share the trim and the panel" {
   second = in_round(2, ann("d"))
   expect meet.make(:correct(in_round(2, ann("a")), 9)) fails Refusal.no_mark(_)
   meet.make(:record(second, 9))
-  expect meet.anns_average() == 7 and meet.events["3m"].sheets[(2, "Ann")].average is none
+  expect meet.anns_average() == 7 and meet.events["3m"].sheets[second.key()].average is none
 
   meet.make(:trim("3m", Trim { lowest: 0, highest: 0 }))
-  expect meet.anns_average() == 7.5 and meet.events["3m"].sheets[(2, "Ann")].average == 9
+  expect meet.anns_average() == 7.5 and meet.events["3m"].sheets[second.key()].average == 9
   expect meet.make(:panel("3m", ["a", "b", "c"])) fails Refusal.left_off_panel(second)
 }
 
@@ -114,7 +114,7 @@ test "a difficulty changes no mark, and outlasts changes to the marks and the tr
   meet.make(:difficulty(dive, 1.7))
   meet.make(:correct(ann("b"), 7))
   meet.make(:trim("3m", one_each))
-  expect meet.events["3m"].sheets[(1, "Ann")].difficulty == 1.7 and meet.anns_average() == 7
+  expect meet.events["3m"].sheet_at(1, "Ann")?.difficulty == 1.7 and meet.anns_average() == 7
 
   meet.make(:difficulty(dive, none))
   expect meet.make(:difficulty(dive, none)) fails Refusal.no_difficulty(dive)
@@ -147,9 +147,10 @@ test "a renamed row keeps its place, and rows that join take the new name's" {
   }
 
   meet.make(:rename("3m", "Ann", "Anne"))
-  rows = meet.events["3m"].sheets
-  expect rows.keys() == [(1, "Bo"), (1, "Anne"), (2, "Anne"), (2, "Bo")]
-  expect rows[(1, "Anne")].average == 7.5 and meet.score_at(in_round(2, anne("a"))) == 8
+  event = meet.events["3m"]
+  expect event.sheets.map((key, _) => (key.round, copy key.competitor))
+    == [(1, "Bo"), (1, "Anne"), (2, "Anne"), (2, "Bo")]
+  expect event.sheet_at(1, "Anne")?.average == 7.5 and meet.score_at(in_round(2, anne("a"))) == 8
 }
 
 test "rows that join keep the new name's difficulty, or else the old one's" (
@@ -160,7 +161,7 @@ test "rows that join keep the new name's difficulty, or else the old one's" (
   if anns is not none { meet.make(:difficulty(ann("a").dive(), anns)) }
   meet.make(:difficulty(anne("a").dive(), annes))
   meet.make(:rename("3m", "Anne", "Ann"))
-  expect meet.events["3m"].sheets[(1, "Ann")].difficulty == (anns else annes)
+  expect meet.events["3m"].sheet_at(1, "Ann")?.difficulty == (anns else annes)
 }
 
 test "a judge's mark in both rows counts once if it's the same, and stops the rename if it isn't" {

@@ -71,14 +71,14 @@ pub proof fn rename_loses_no_mark(
 spec fn Event.is_renamed_sheet(
   self,
   sheet: Sheet?,
-  key: (RoundNumber, Text),
+  key: DiveKey,
   from: Str,
   to: Str,
   matching: Matching,
 ) -> Bool {
-  if key.1 == from { return sheet is none }
-  if key.1 != to { return sheet == @sheets.get(key) }
-  match (@sheets.get(key), @sheets.get((key.0, from))) {
+  if key.competitor == from { return sheet is none }
+  if key.competitor != to { return sheet == @sheets.get(key) }
+  match (@sheets.get(key), @sheet_at(key.round, from)) {
     (some(kept), some(joining)) =>
       sheet is some(joined) and joined.is_join_of(kept, joining, matching)
     (kept, joining) => sheet == (kept else joining)
@@ -95,13 +95,7 @@ proof fn score_follows_sheets(
 ) {
   require from != to
   require before.events.get(slot.event) is some(event)
-    and event.is_renamed_sheet(
-      after.sheet_of(slot.dive()),
-      (slot.round, slot.competitor),
-      from,
-      to,
-      matching,
-    )
+    and event.is_renamed_sheet(after.sheet_of(slot.dive()), slot.key(), from, to, matching)
   claim after.score_at(slot) == renamed_score(before, slot.event, from, to, slot, matching)
 
   if before.sheet_of(slot.dive()) is some(kept) {

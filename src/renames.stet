@@ -54,14 +54,14 @@ fn Event.conflict_between(
   matching: Matching,
 ) -> (RoundNumber, Mark, Mark)? {
   claim (result is none) == every round: RoundNumber {
-    if @sheets.get((round, first)) is some(a) and @sheets.get((round, second)) is some(b) {
+    if @sheet_at(round, first) is some(a) and @sheet_at(round, second) is some(b) {
       a.agrees_with(b, matching)
     }
   }
 
-  for (round, competitor), sheet in @sheets {
+  for DiveKey { round, competitor }, sheet in @sheets {
     if competitor != first { continue }
-    other = @sheets.get((round, second)) else continue
+    other = @sheet_at(round, second) else continue
     if sheet.conflict_with(other, matching) is some((own, theirs)) { return (round, own, theirs) }
   }
 
@@ -72,12 +72,12 @@ fn Event.conflict_between(
 fn Event.rename(edit self, from: Str, to: Str, matching: Matching) {
   proved require from != to
   claim @trim == old @trim and @panel == old @panel and @round_count == old @round_count
-  claim every key: (RoundNumber, Text) {
+  claim every key: DiveKey {
     (old self).is_renamed_sheet(@sheets.get(key), key, from, to, matching)
   }
 
-  var renamed = Map<(RoundNumber, Text), Sheet>()
-  for (round, competitor), sheet in @sheets {
+  var renamed = Map<DiveKey, Sheet>()
+  for old_key, sheet in @sheets {
     invariant every key, made in renamed { @is_renamed_sheet(made, key, from, to, matching) }
     invariant every _, made in renamed { made.trim == @trim and not made.is_blank() }
     invariant every _, made in renamed {
@@ -86,19 +86,21 @@ fn Event.rename(edit self, from: Str, to: Str, matching: Matching) {
 
     invariant every key, _ in @sheets {
       _rest.has(key)
-        or if key.1 == from {
-          @sheets.has((key.0, to)) or renamed.has((key.0, to))
+        or if key.competitor == from {
+          @sheets.has(DiveKey { ..key, competitor: to })
+            or renamed.has(DiveKey { ..key, competitor: to })
         } else {
           renamed.has(key)
         }
     }
 
-    if competitor == from {
-      if not @sheets.has((round, to)) { renamed[(round, to)] = sheet }
-    } else if competitor == to and @sheets.get((round, from)) is some(joining) {
-      renamed[(round, to)] = sheet.joined_by(joining, matching)
+    if old_key.competitor == from {
+      new_key = DiveKey { round: old_key.round, competitor: to }
+      if not @sheets.has(new_key) { renamed[new_key] = sheet }
+    } else if old_key.competitor == to and @sheet_at(old_key.round, from) is some(joining) {
+      renamed[old_key] = sheet.joined_by(joining, matching)
     } else {
-      renamed[(round, competitor)] = sheet
+      renamed[old_key] = sheet
     }
   }
 

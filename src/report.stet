@@ -16,8 +16,10 @@ pub fn event_table(name: Str, event: Event) -> Text {
 fn round_table(name: Str, event: Event, round: RoundNumber) -> Text {
   shows_points = has_any_difficulty(event)
   var rows = List<List<Text>>()
-  for (its_round, competitor), sheet in event.sheets {
-    if its_round == round { rows.push(row(competitor, sheet, event.panel, shows_points)) }
+  for key, sheet in event.sheets {
+    if key.round == round {
+      rows.push(row(key.competitor, sheet, event.panel, shows_points))
+    }
   }
 
   heading(name, event, round) + aligned(rows)
@@ -26,7 +28,7 @@ fn round_table(name: Str, event: Event, round: RoundNumber) -> Text {
 // The round's table with only this dive's row, if it has one.
 pub fn dive_table(dive: Dive, event: Event) -> Text {
   top = heading(dive.event, event, dive.round)
-  sheet = event.sheets.get((dive.round, dive.competitor)) else return top
+  sheet = event.sheet_at(dive.round, dive.competitor) else return top
   top + aligned([row(dive.competitor, sheet, event.panel, has_any_difficulty(event))])
 }
 

@@ -65,7 +65,7 @@ fn respell_slot(meet: Meet, typed: Slot) -> Slot {
 
   // A mark that's there keeps its judge's spelling, and a new one takes the panel's.
   judge = names.find_match(marked, name) else listed else name
-  Slot { event: dive.event, competitor: dive.competitor, judge, round: dive.round }
+  dive.slot_for(judge)
 }
 
 // The new name takes another competitor's spelling, but never the one that's being replaced.
@@ -106,11 +106,9 @@ fn competitors_in(meet: Meet, event_name: Str) -> List<Text> {
   }
 
   event = meet.events.get(event_name) else return []
-  prove every (round, competitor), _ in event.sheets {
-    meet.sheet_of(Dive { event: event_name, competitor, round }) is not none
-  }
+  prove every key, _ in event.sheets { meet.sheet_of(key.dive_in(event_name)) is not none }
 
-  event.sheets.map(((_, competitor), _) => copy competitor)
+  event.sheets.map((key, _) => copy key.competitor)
 }
 
 fn judges_of(meet: Meet, dive: Dive) -> List<Text> {
@@ -119,7 +117,7 @@ fn judges_of(meet: Meet, dive: Dive) -> List<Text> {
   }
 
   event = meet.events.get(dive.event) else return []
-  sheet = event.sheets.get((dive.round, dive.competitor)) else return []
+  sheet = event.sheet_at(dive.round, dive.competitor) else return []
 
   // The marks' own order moves with a correction, and which name matches first mustn't.
   sheet.marks.map(mark => mark.judge).sorted()

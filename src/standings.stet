@@ -44,7 +44,7 @@ fn competitors(event: Event) -> List<Text> {
   claim every name: Text { result.has(name) == has_dive_in(event, name) }
 
   var found = Set<Text>()
-  for (_, competitor), _ in event.sheets { found.add(competitor) }
+  for key, _ in event.sheets { found.add(key.competitor) }
   found.keys()
 }
 
@@ -56,18 +56,18 @@ fn tally_of(event: Event, competitor: Str) -> Tally {
 }
 
 fn points_in(event: Event, round: RoundNumber, competitor: Str) -> Points? {
-  points.of_dive(try event.sheets.get((round, competitor)), event.panel)
+  points.of_dive(try event.sheet_at(round, competitor), event.panel)
 }
 
 spec fn has_dive_in(event: Event, competitor: Text) -> Bool {
-  any round: RoundNumber { event.sheets.has((round, competitor)) }
+  any round: RoundNumber { event.sheet_at(round, competitor) is not none }
 }
 
 spec fn is_tally_in(event: Event, tally: Tally) -> Bool {
   tally.by_round.size == event.round_count
     and tally.total == tally.by_round.sum(earned => earned else 0)
     and every at in 0..event.round_count {
-      match event.sheets.get((at + 1, tally.competitor)) {
+      match event.sheet_at(at + 1, tally.competitor) {
         some(sheet) => points.are_earned(tally.by_round[at], sheet, event.panel)
         none => tally.by_round[at] is none
       }

@@ -246,14 +246,14 @@ fn averages_after(meet: Meet, change: Change) -> List<Average> {
   }
 
   match change {
-    :trim(event, _) => meet.events[event].sheets.map(((round, competitor), sheet) => Average {
-      competitor,
+    :trim(event, _) => meet.events[event].sheets.map((key, sheet) => Average {
+      competitor: key.competitor,
       average: sheet.average,
-      round,
+      round: key.round,
     })
     :record(slot, _) | :correct(slot, _) | :withdraw(slot) => {
-      sheet = meet.events[slot.event].sheets.get((slot.round, slot.competitor))
-      [Average { competitor: slot.competitor, average: sheet?.average, round: slot.round }]
+      average = meet.events[slot.event].sheet_at(slot.round, slot.competitor)?.average
+      [Average { competitor: slot.competitor, average, round: slot.round }]
     }
     :rename(name, from, to) => {
       event = meet.events[name]
@@ -272,7 +272,7 @@ fn averages_after(meet: Meet, change: Change) -> List<Average> {
 fn averages_of(event: Event, competitor: Str) -> List<Average> {
   List.filled_by(event.round_count, at => Average {
     competitor,
-    average: event.sheets.get((at + 1, competitor))?.average,
+    average: event.sheet_at(at + 1, competitor)?.average,
     round: at + 1,
   })
 }

@@ -15,7 +15,7 @@ fn commit_two_marks() -> Meet {
 
 test "what was committed is what's loaded" {
   committed = commit_two_marks()
-  expect load("meet") == committed and committed.events["3m"].sheets[(1, "Ann")].average == 7.5
+  expect load("meet") == committed and committed.events["3m"].sheet_at(1, "Ann")?.average == 7.5
 }
 
 test "each line holds a change and the averages that it led to" {

@@ -95,8 +95,8 @@ fn Removal.aimed_at(self, competitor: Str) -> Removal { Removal { ..self, compet
 fn Removal.has_target(self, meet: Meet) -> Bool {
   event = meet.events.get(@event) else return false
   match @target {
-    :mark(round, judge) => event.sheets.get((round, @competitor))?.score_from(judge) is not none
-    :difficulty(round) => event.sheets.get((round, @competitor))?.difficulty is not none
+    :mark(round, judge) => event.sheet_at(round, @competitor)?.score_from(judge) is not none
+    :difficulty(round) => event.sheet_at(round, @competitor)?.difficulty is not none
     :name(_) => event.lists(@competitor)
   }
 }

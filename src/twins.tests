@@ -115,7 +115,7 @@ test "a correction that's made again doesn't move on to a second judge whose nam
   ])
   change = Change.correct(Place { competitor: :plain, judge: :padded }.slot(), 8)
   for _ in 0..2 {
-    expect commit("meet", change).meet.events["3m"].sheets[(1, "i")].average == 7.5
+    expect commit("meet", change).meet.events["3m"].sheet_at(1, "i")?.average == 7.5
   }
 }
 
