@@ -2,13 +2,13 @@
 import cli
 import io
 import system
-import unicode
+import ./arguments { Judges, Name, SavedName, TypedDifficulty, TypedName, TypedRound, TypedScore }
 import ./distinct_names { repeats_a_judge }
 import ./journal { JournalError }
 import ./meets { Change, Dive, Refusal, RoundCount, RoundNumber, Slot }
-import ./names
+import ./refusals
 import ./report
-import ./sheets { Count, Difficulty, Score, Tenths, Trim }
+import ./sheets { Count, Trim }
 import ./spellings
 import ./store
 
@@ -49,24 +49,6 @@ data DiveOptions {
 
 DiveOptions is cli.Cli { round as "--round R" }
 
-data TypedRound { number: RoundNumber }
-
-TypedRound is Shown {
-  fn text(self) -> Text { "{@number}" }
-}
-
-TypedRound is FromText {
-  misfit = "must be a whole number from 1 up"
-
-  fn read(text: Str) -> TypedRound? {
-    digits = text.trim_prefix("+")
-    if digits.is_empty() or not digits.bytes.all(byte => byte.is_digit()) { return none }
-
-    // A number that's too large for an Int is well formed, and is past any event's last round.
-    TypedRound { number: try RoundNumber.of(digits.to_int() else Int.max_value()) }
-  }
-}
-
 fn Command.typed_round(self) -> RoundNumber? {
   match self {
     :record(_, _, _, _, options) | :correct(_, _, _, _, options) | :withdraw(_, _, _, options) =>
@@ -74,54 +56,6 @@ fn Command.typed_round(self) -> RoundNumber? {
     :difficulty(_, _, _, options) => options.round?.number
     :trim(_, _) | :panel(_, _) | :rounds(_, _) | :rename(_, _, _) | :show(_) | :standings(_) => none
   }
-}
-
-data TypedDifficulty { value: Difficulty? }
-
-TypedDifficulty is Shown {
-  fn text(self) -> Text { @value.map(value => value.text()) else "none" }
-}
-
-TypedDifficulty is FromText {
-  misfit = "must be a number from 1 to 9.9, with at most 1 decimal place, or `none`"
-
-  fn read(text: Str) -> TypedDifficulty? {
-    if text == "none" { return TypedDifficulty { value: none } }
-    TypedDifficulty { value: try Difficulty.of(try Tenths.read(text)) }
-  }
-}
-
-// Higher marks were once accepted, and one that was saved still has to load and count.
-type TypedScore = Score where it <= 10
-
-// A name without the invisible direction marks that pasted text often has.
-data TypedName { text: Text }
-
-TypedName is Shown {
-  fn text(self) -> Text { @text }
-}
-
-TypedName is FromText {
-  misfit = "can't be blank or have control characters"
-
-  fn read(typed: Str) -> TypedName? {
-    TypedName { text: typed.replace("\u{200e}", "").replace("\u{200f}", "").replace("\u{61c}", "") }
-  }
-}
-
-type Name = TypedName
-  where is_name(it.text) and names.is_visible(it.text), "can't be blank or have control characters"
-
-type Judges = List<Name>
-  where not it.is_empty(), "needs at least one name",
-    names.are_distinct(it.map(judge => copy unicode.trim(judge.text))),
-    "can't have two names that match"
-
-// Invisible names were once accepted, and what was saved under one can be withdrawn or renamed.
-type SavedName = TypedName where is_name(it.text), "can't be blank or have control characters"
-
-fn is_name(text: Str) -> Bool {
-  not unicode.trim(text).is_empty() and not text.chars.any(char => char.is_unsafe_to_print())
 }
 
 const exit_refused: u8 = 1
@@ -268,41 +202,6 @@ fn show_standings(folder: Path, typed: Name) -> Text {
   report.standings_table(name, meet.events.get(name) else fail Refusal.no_event(name))
 }
 
-fn explain(refusal: Refusal, typed_round: RoundNumber?) -> Text {
-  match refusal {
-    :no_event(name) => "there's no event called {name}; `trim` opens one"
-    :no_round(name, count) => "{name} has only {count.with_noun("round", "rounds")}"
-    :round_needed(name, count) => "{name} has {count} rounds; `--round` says which one"
-    :no_mark(slot) =>
-      "{slot.judge} hasn't marked {slot.competitor} in " + occasion(slot.dive(), typed_round)
-    :already_marked(slot, score) => "{slot.judge} already gave {slot.competitor} {score} in "
-      + "{occasion(slot.dive(), typed_round)}; `correct` changes it"
-    :twin_withdrawn(slot) => "a mark with matching names has already been withdrawn; to withdraw "
-      + "{slot.judge}'s for {slot.competitor} in {occasion(slot.dive(), typed_round)} too, "
-      + "copy its names from `show`"
-    :not_on_panel(slot, panel) =>
-      "{slot.judge} isn't on the panel for {slot.event}, which is {panel.join(", ")}"
-    :left_off_panel(slot) => "that panel leaves out {slot.judge}, who has marked "
-      + "{slot.competitor} in {occasion(slot.dive(), typed_round)}"
-    :round_in_use(dive) => "round {dive.round} of {dive.event} can't be removed, "
-      + "since {dive.competitor} has a dive in it"
-    :no_difficulty(dive) => "{dive.competitor} has no difficulty in {occasion(dive, typed_round)}"
-    :twin_cleared(dive) => "a difficulty under a matching name has already been removed; to remove "
-      + "{dive.competitor}'s in {occasion(dive, typed_round)} too, copy that name from `show`"
-    :no_competitor(event, competitor) => "{competitor} has no dive in {event}"
-    :twin_renamed(event, competitor) => "a competitor with a matching name has already been "
-      + "renamed; to rename {competitor} in {event} too, copy that name from `show`"
-    :marks_conflict(dive, mark, to, other) => "{mark.judge} gave {dive.competitor} {mark.score} "
-      + "and {to} {other.score} in round {dive.round} of {dive.event}; "
-      + "`correct` or `withdraw` one of them first"
-  }
-}
-
-fn occasion(dive: Dive, typed_round: RoundNumber?) -> Text {
-  if dive.round == 1 and typed_round is none { return dive.event }
-  "round {dive.round} of {dive.event}"
-}
-
 // A mark such as 10.001 is refused before its range is checked, and the limit still has to be
 // given.
 fn with_mark_limit(take error: cli.Error) -> cli.Error {
@@ -328,7 +227,8 @@ fn main() -> u8 {
   meet = options.meet.text()
   output = run(options.meet.path(), options.command) catch e {
     return match e {
-      Refusal(refusal) => complain(exit_refused, explain(refusal, options.command.typed_round()))
+      Refusal(refusal) =>
+        complain(exit_refused, refusals.explain(refusal, options.command.typed_round()))
       JournalError(:no_journal) =>
         complain(exit_refused, "there's no meet in {meet}; `trim` starts one")
       JournalError(damage) => complain(exit_storage_failed, "{meet} is damaged: {damage.message}")

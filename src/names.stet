@@ -106,8 +106,8 @@ pub fn are_distinct(names: [Text]) -> Bool {
 
 pub spec fn has_no_clash(panel: [Text]) -> Bool { panel.all_distinct(name => key(name)) }
 
-// Whether the name puts anything on the screen.
-pub fn is_visible(name: Str) -> Bool { name.chars.any(char => not is_blank(char)) }
+// How many of the name's characters put anything on the screen.
+pub fn visible_count(name: Str) -> Int { name.char_list().count(char => not is_blank(char)) }
 
 fn is_blank(char: Char) -> Bool {
   is_gap(char) or unicode.is_default_ignorable(char) or unicode.char_width(char) == 0

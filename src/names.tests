@@ -18,7 +18,7 @@ fn changes_a_letter(char: Char) -> Bool {
 test "a character makes a new name just if it can be seen" {
   set_time_limit(120s)
   for_each_char(char => {
-    can_be_seen = is_visible("{char}") or changes_a_letter(char)
+    can_be_seen = visible_count("{char}") > 0 or changes_a_letter(char)
     expect is_same_name("Jo", "Jo{char}") != can_be_seen
     expect is_same_name("Jo", "{char}Jo") != can_be_seen
 
