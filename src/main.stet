@@ -49,18 +49,43 @@ data DiveOptions {
 
 DiveOptions is cli.Cli { round as "--round R" }
 
-fn Command.typed_round(self) -> RoundNumber? {
-  match self {
-    :record(_, _, _, _, options) | :correct(_, _, _, _, options) | :withdraw(_, _, _, options) =>
-      options.round?.number
-    :difficulty(_, _, _, options) => options.round?.number
-    :trim(_, _) | :panel(_, _) | :rounds(_, _) | :rename(_, _, _) | :show(_) | :standings(_) => none
-  }
-}
-
 const exit_refused: u8 = 1
 const exit_storage_failed: u8 = 3
 const exit_output_lost: u8 = 4
+
+fn main() -> u8 {
+  // Nothing is acknowledged until it has been done.
+  claim before io.write_stdout(_) { run returned _ }
+  claim never uses Stdout except [io.write_stdout, cli.read, cli.report]
+  claim before run(folder, command) {
+    last cli.read<Options> returned options
+      and folder == options.meet.path()
+      and command == options.command
+  }
+
+  options = cli.read<Options>("scores") catch e { return cli.report(with_mark_limit(e)) }
+  meet = options.meet.text()
+  output = run(options.meet.path(), options.command) catch e {
+    return match e {
+      Refusal(refusal) =>
+        complain(exit_refused, refusals.explain(refusal, options.command.typed_round()))
+      JournalError(:no_journal) =>
+        complain(exit_refused, "there's no meet in {meet}; `trim` starts one")
+      JournalError(damage) => complain(exit_storage_failed, "{meet} is damaged: {damage.message}")
+      store.InvalidEntry(entry) => complain(
+        exit_storage_failed,
+        "{meet} is damaged at change {entry.line_number}: {entry.reason.message}",
+      )
+      io.Error(error) => complain(exit_storage_failed, "{error}")
+    }
+  }
+
+  io.write_stdout(output) catch e {
+    return complain(exit_output_lost, "the command succeeded, but its output was lost: {e}")
+  }
+
+  0
+}
 
 // Returns what to print.
 fn run(folder: Path, command: Command) -> Text {
@@ -111,55 +136,18 @@ fn run(folder: Path, command: Command) -> Text {
   save(folder, change, is_round_assumed: command.typed_round() is none)
 }
 
-fn slot_of(event: TypedName, competitor: TypedName, judge: TypedName, round: RoundNumber) -> Slot {
-  Slot { event: event.text, competitor: competitor.text, judge: judge.text, round }
-}
-
-spec fn asks_for(command: Command, change: Change) -> Bool {
-  match change {
-    :trim(name, trim) => command is :trim(event, options)
-      and event.text == name
-      and options.lowest == trim.lowest
-      and options.highest == trim.highest
-    :record(slot, score) => command is :record(event, competitor, judge, mark, options)
-      and slot == Slot {
-        event: event.text,
-        competitor: competitor.text,
-        judge: judge.text,
-        round: round_meant(options),
-      }
-      and score == mark
-    :correct(slot, score) => command is :correct(event, competitor, judge, mark, options)
-      and slot == Slot {
-        event: event.text,
-        competitor: competitor.text,
-        judge: judge.text,
-        round: round_meant(options),
-      }
-      and score == mark
-    :withdraw(slot) => command is :withdraw(event, competitor, judge, options)
-      and slot == Slot {
-        event: event.text,
-        competitor: competitor.text,
-        judge: judge.text,
-        round: round_meant(options),
-      }
-    :panel(name, panel) => command is :panel(event, judges)
-      and event.text == name
-      and judges.map(judge => judge.text) == panel
-    :rounds(name, count) => command is :rounds(event, n) and event.text == name and n == count
-    :difficulty(dive, difficulty) => command is :difficulty(event, competitor, typed, options)
-      and dive
-        == Dive { event: event.text, competitor: competitor.text, round: round_meant(options) }
-      and difficulty == typed.value
-    :rename(name, from, to) => command is :rename(event, old_name, new_name)
-      and event.text == name
-      and old_name.text == from
-      and new_name.text == to
+fn Command.typed_round(self) -> RoundNumber? {
+  match self {
+    :record(_, _, _, _, options) | :correct(_, _, _, _, options) | :withdraw(_, _, _, options) =>
+      options.round?.number
+    :difficulty(_, _, _, options) => options.round?.number
+    :trim(_, _) | :panel(_, _) | :rounds(_, _) | :rename(_, _, _) | :show(_) | :standings(_) => none
   }
 }
 
-spec fn round_meant(options: DiveOptions) -> RoundNumber { options.round?.number else 1 }
+fn slot_of(event: TypedName, competitor: TypedName, judge: TypedName, round: RoundNumber) -> Slot {
+  Slot { event: event.text, competitor: competitor.text, judge: judge.text, round }
+}
 
 fn save(folder: Path, requested: Change, is_round_assumed: Bool) -> Text {
   claim if succeeds {
@@ -213,36 +201,48 @@ fn complain(exit_code: u8, message: Str) -> u8 {
   io.report(exit_code, "scores: {system.unquoted_line(message)}")
 }
 
-fn main() -> u8 {
-  // Nothing is acknowledged until it has been done.
-  claim before io.write_stdout(_) { run returned _ }
-  claim never uses Stdout except [io.write_stdout, cli.read, cli.report]
-  claim before run(folder, command) {
-    last cli.read<Options> returned options
-      and folder == options.meet.path()
-      and command == options.command
+// The change is the one that was typed.
+spec fn asks_for(command: Command, change: Change) -> Bool {
+  match change {
+    :trim(name, trim) => command is :trim(event, options)
+      and event.text == name
+      and options.lowest == trim.lowest
+      and options.highest == trim.highest
+    :record(slot, score) => command is :record(event, competitor, judge, mark, options)
+      and slot == slot_meant(event, competitor, judge, options)
+      and score == mark
+    :correct(slot, score) => command is :correct(event, competitor, judge, mark, options)
+      and slot == slot_meant(event, competitor, judge, options)
+      and score == mark
+    :withdraw(slot) => command is :withdraw(event, competitor, judge, options)
+      and slot == slot_meant(event, competitor, judge, options)
+    :panel(name, panel) => command is :panel(event, judges)
+      and event.text == name
+      and judges.map(judge => judge.text) == panel
+    :rounds(name, count) => command is :rounds(event, n) and event.text == name and n == count
+    :difficulty(dive, difficulty) => command is :difficulty(event, competitor, typed, options)
+      and dive
+        == Dive { event: event.text, competitor: competitor.text, round: round_meant(options) }
+      and difficulty == typed.value
+    :rename(name, from, to) => command is :rename(event, old_name, new_name)
+      and event.text == name
+      and old_name.text == from
+      and new_name.text == to
   }
-
-  options = cli.read<Options>("scores") catch e { return cli.report(with_mark_limit(e)) }
-  meet = options.meet.text()
-  output = run(options.meet.path(), options.command) catch e {
-    return match e {
-      Refusal(refusal) =>
-        complain(exit_refused, refusals.explain(refusal, options.command.typed_round()))
-      JournalError(:no_journal) =>
-        complain(exit_refused, "there's no meet in {meet}; `trim` starts one")
-      JournalError(damage) => complain(exit_storage_failed, "{meet} is damaged: {damage.message}")
-      store.InvalidEntry(entry) => complain(
-        exit_storage_failed,
-        "{meet} is damaged at change {entry.line_number}: {entry.reason.message}",
-      )
-      io.Error(error) => complain(exit_storage_failed, "{error}")
-    }
-  }
-
-  io.write_stdout(output) catch e {
-    return complain(exit_output_lost, "the command succeeded, but its output was lost: {e}")
-  }
-
-  0
 }
+
+spec fn slot_meant(
+  event: TypedName,
+  competitor: TypedName,
+  judge: TypedName,
+  options: DiveOptions,
+) -> Slot {
+  Slot {
+    event: event.text,
+    competitor: competitor.text,
+    judge: judge.text,
+    round: round_meant(options),
+  }
+}
+
+spec fn round_meant(options: DiveOptions) -> RoundNumber { options.round?.number else 1 }
