@@ -270,6 +270,11 @@ fn averages_after(meet: Meet, change: Change) -> List<Average> {
 // Returns an average for each of the event's rounds, whether or not the competitor has a dive in
 // it.
 fn averages_of(event: Event, competitor: Str) -> List<Average> {
+  claim every dive: Dive {
+    result.any(stored => stored.dive(dive.event) == dive)
+      == (dive.competitor == competitor and dive.round <= event.round_count)
+  }
+
   List.filled_by(event.round_count, at => Average {
     competitor,
     average: event.sheet_at(at + 1, competitor)?.average,
